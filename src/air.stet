@@ -37,18 +37,30 @@ spec fn is_turned<T: Exact>(ring: [Pocket], distance: Int, earlier: [T], later: 
     })
 }
 
+// A day turns the ring by one breath, and a night is a day run backward.
+pub spec fn has_flowed<T: Exact>(
+  ring: Ring,
+  phase: Phase,
+  breath: Int,
+  before: [T],
+  after: [T],
+) -> Bool {
+  match phase {
+    :day => is_turned(ring.pockets, breath, before, after)
+    :night => is_turned(ring.pockets, breath, after, before)
+  }
+}
+
 // Moves the beads for one day or one night. A bead can be anything, so the claims hold for beads
 // that each have a name as well as for plain colours.
 pub fn Ring.flow<T: Copy>(self, edit beads: List<T>, phase: Phase, breath: Breath) {
   require @fits(beads.size)
   claim is_permutation(beads, old beads)
-  claim if phase is :day { is_turned(@pockets, breath, old beads, beads) }
-  claim if phase is :night { is_turned(@pockets, breath, beads, old beads) }
+  claim has_flowed(self, phase, breath, old beads, beads)
 
   for done in 0..breath {
     invariant is_permutation(beads, old beads)
-    invariant if phase is :day { is_turned(@pockets, done, old beads, beads) }
-    invariant if phase is :night { is_turned(@pockets, done, beads, old beads) }
+    invariant has_flowed(self, phase, done, old beads, beads)
 
     spec before = beads
     match phase {
@@ -116,4 +128,23 @@ proof fn turns_add_up<T: Exact>(ring: [Pocket], first: Int, second: Int, a: [T],
   require every pocket in ring { pocket < a.size }
   require is_turned(ring, first, a, b), is_turned(ring, second, b, c)
   claim is_turned(ring, first + second, a, c)
+}
+
+// A day and a night on the same ring, in either order, put each bead back in its own pocket.
+pub proof fn flows_cancel<T: Exact>(
+  ring: Ring,
+  phase: Phase,
+  breath: Breath,
+  a: [T],
+  b: [T],
+  c: [T],
+) {
+  require ring.fits(a.size)
+  require has_flowed(ring, phase, breath, a, b), has_flowed(ring, phase.next, breath, b, c)
+  claim identical(c, a)
+
+  spec size = ring.pockets.size
+  prove every at in 0..size { identical(c[ring.pockets[at]], a[ring.pockets[at]]) } by {
+    prove ahead(ahead(at, size - breath, size), breath, size) == at
+  }
 }

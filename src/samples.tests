@@ -1,4 +1,5 @@
 // A hand-made mound that several modules' tests share.
+import ./game { Air, Mound, Position }
 import ./tunnels { Passage, Site, Tunnels }
 
 //       0 - a - 1
@@ -25,3 +26,17 @@ fn passages(ends: [(Size, Size)]) -> List<Passage> {
 
 // The wheel's vents, with plugs in those that have these letters.
 pub fn plugs(letters: Str) -> List<Bool> { "abcdefg".bytes.map(letter => letters.has(letter)) }
+
+// The queen is at the bottom left, and the garden is on the right.
+pub fn wheel_mound() -> Mound { Mound(wheel(), 1, queen: [5], garden: [4]) }
+
+// Beads are written as F for fresh, D for damp and o for stale.
+pub fn dawn(beads: Str, plugged: Str) -> Position {
+  Position { beads: beads.bytes.map(air_of), is_plugged: plugs(plugged), phase: :day }
+}
+
+table air_of(letter: u8) -> Air {
+  'F'  => :fresh
+  'D'  => :damp
+  else => :stale
+}

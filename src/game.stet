@@ -1,0 +1,124 @@
+// The rules of the puzzle. The player and the solver both move by `Mound.turn`, and by nothing
+// else.
+import ./air { Breath, Phase, Pocket, Ring }
+import ./tunnels { Tunnels }
+
+pub type Air = fresh | damp | stale
+
+// A mound's vents are numbered from 0.
+pub type Vent = Size
+
+pub type Move = wait | carry(from: Vent, to: Vent)
+
+pub table Refusal | reason: Str {
+  no_such_vent    | "this mound has no such vent"
+  nothing_to_lift | "there's no plug in the first vent"
+  already_plugged | "there's already a plug in the second vent"
+  walls_off       | "it would wall off a part of the mound"
+}
+
+// All that changes as the game is played.
+pub data Position {
+  beads: List<Air>,        // the bead in each pocket
+  is_plugged: List<Bool>,  // whether each vent has a plug
+  phase: Phase,            // what comes next, so it's :day at dawn
+}
+
+// All that doesn't change.
+pub type Mound {
+  pub readonly tunnels: Tunnels,
+  pub readonly breath: Breath,
+  pub readonly queen: List<Pocket>,   // the pockets that want fresh beads
+  pub readonly garden: List<Pocket>,  // the pockets that want damp beads
+  loops: Map<List<Bool>, Ring>,       // the open loop for each way that the plugs may stand
+}
+  claim every _, ring in @loops { ring.fits(@tunnels.sites.size) }
+  claim every pocket in @queen { pocket < @tunnels.sites.size }
+  claim every pocket in @garden { pocket < @tunnels.sites.size }
+
+// Finds every loop in advance, since the solver asks for millions of them.
+pub fn Mound.new(tunnels: Tunnels, breath: Breath, queen: [Pocket], garden: [Pocket]) -> Mound {
+  require queen.all(pocket => pocket < tunnels.sites.size)
+  require garden.all(pocket => pocket < tunnels.sites.size)
+
+  var loops = Map<List<Bool>, Ring>()
+  for bits in 0..1 << tunnels.vents.size {
+    is_plugged = List.filled_by(tunnels.vents.size, vent => (bits >> vent) % 2 == 1)
+    ring = tunnels.open_loop(is_plugged) else continue
+    if not ring.fits(tunnels.sites.size) { panic("a loop leaves the mound") }
+    loops[is_plugged] = ring
+  }
+
+  Mound { tunnels, breath, queen, garden, loops }
+}
+
+pub fn Mound.open_loop(self, is_plugged: [Bool]) -> read Ring? { @loops.get(is_plugged) }
+
+// Every way that the plugs may stand.
+pub fn Mound.pluggings(self) -> List<List<Bool>> { @loops.keys() }
+
+// Whether the position has a bead for each of this mound's pockets, and covers each of its vents.
+pub fn Mound.fits(self, position: Position) -> Bool {
+  position.beads.size == @tunnels.sites.size and position.is_plugged.size == @tunnels.vents.size
+}
+
+// Makes the move at a dawn or a dusk, and then lets the air flow until the next.
+pub fn Mound.turn(self, position: Position, move: Move) -> Position {
+  require @fits(position)
+  claim if succeeds { @fits(result) and result.phase == position.phase.next }
+
+  // No bead and no plug is created or lost.
+  claim if succeeds { is_permutation(result.beads, position.beads) }
+  claim if succeeds { is_permutation(result.is_plugged, position.is_plugged) }
+
+  // The air flows round the loop that the move leaves open, and nowhere else.
+  claim if succeeds {
+    @open_loop(result.is_plugged) is some(open)
+      and air.has_flowed(open, position.phase, @breath, position.beads, result.beads)
+  }
+
+  // No plug moves but the one that was carried.
+  claim if succeeds and move is :wait { result.is_plugged == position.is_plugged }
+  claim if succeeds and move is :carry(from, to) {
+    position.is_plugged[from]
+      and not position.is_plugged[to]
+      and result.is_plugged == position.is_plugged.with_item_at(from, false).with_item_at(to, true)
+  }
+
+  var is_plugged = copy position.is_plugged
+  if move is :carry(from, to) {
+    if max(from, to) >= is_plugged.size { fail Refusal.no_such_vent }
+    if not is_plugged[from] { fail Refusal.nothing_to_lift }
+    if is_plugged[to] { fail Refusal.already_plugged }
+    is_plugged.swap(from, to)
+  }
+
+  ring = @open_loop(is_plugged) else fail Refusal.walls_off
+  var beads = copy position.beads
+  ring.flow(edit beads, position.phase, @breath)
+  Position { beads, is_plugged, phase: position.phase.next }
+}
+
+// The goal only counts at dawn, once the night has had its chance to undo the day.
+pub fn Mound.is_won(self, position: Position) -> Bool {
+  require @fits(position)
+
+  position.phase is :day
+    and @queen.all(pocket => position.beads[pocket] is :fresh)
+    and @garden.all(pocket => position.beads[pocket] is :damp)
+}
+
+// Whatever move was just made, waiting out the next phase puts every bead back where it was. So a
+// day and a night with no plug moved between them change nothing, in either order.
+pub proof fn waiting_undoes_a_turn(mound: Mound, before: Position, move: Move) {
+  require mound.fits(before)
+  claim if mound.turn(before, move) returns after {
+    mound.turn(after, :wait) == Position { ..before, is_plugged: after.is_plugged }
+  } by {
+    if mound.turn(before, move) returns after and mound.turn(after, :wait) returns again {
+      if mound.open_loop(after.is_plugged) is some(ring) {
+        air.flows_cancel(ring, before.phase, mound.breath, before.beads, after.beads, again.beads)
+      }
+    }
+  }
+}
