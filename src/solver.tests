@@ -43,7 +43,12 @@ test "the answer wins, and trying everything finds nothing shorter" {
   answer = solve(mound, position)
   expect (answer is none) == is_skipped
   moves = answer else return
-  if not moves.is_empty() { expect not can_win_within(mound, position, moves.size - 1) }
+  expect solve(mound, position, max_turns: moves.size) == moves
+  if not moves.is_empty() {
+    expect not can_win_within(mound, position, moves.size - 1)
+    expect solve(mound, position, max_turns: moves.size - 1) is none
+  }
+
   for move in moves { position = mound.turn(position, move) }
   expect mound.is_won(position)
 }

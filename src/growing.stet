@@ -1,0 +1,65 @@
+// Grows a puzzle from a seed.
+import random { Rng }
+import ./air { Pocket }
+import ./digging
+import ./game { Air, Mound, Move, Position }
+import ./solver
+import ./tunnels { Tunnels }
+
+// `pairs` counts the fresh beads, and so the damp ones too. A large mound with a breath of 1 would
+// take the solver many seconds.
+pub table Scale | rows: Int | plugs: Int | pairs: Int | least_breath: Int | fewest_days: Int
+    | most_days: Int {
+  small  | 4 | 1 | 1 | 1 | 2 | 4
+  medium | 5 | 2 | 2 | 1 | 4 | 6
+  large  | 6 | 3 | 2 | 2 | 4 | 5
+}
+
+pub data Puzzle {
+  mound: Mound,
+  start: Position,
+  answer: List<Move>,  // a shortest win from the start
+}
+
+pub fn Puzzle.par_days(self) -> Int { @answer.size / 2 }
+
+// Tries one mound after another, until the solver finds one that's neither trivial nor tedious.
+pub fn grow(seed: u64, scale: Scale) -> Puzzle {
+  var rng = random.new(seed)
+  loop {
+    tunnels = digging.dig(edit rng, scale.rows, scale.plugs) else continue
+    mound = furnish(edit rng, tunnels, scale) else continue
+    start = first_dawn(edit rng, mound)
+    answer = solver.solve(mound, start, max_turns: 2 * scale.most_days) else continue
+    puzzle = Puzzle { mound, start, answer }
+    if puzzle.par_days() >= scale.fewest_days { return puzzle }
+  }
+}
+
+// Puts the queen on the bottom row, and the garden somewhere between her and the chimney.
+fn furnish(edit rng: Rng, tunnels: Tunnels, scale: Scale) -> Mound? {
+  sites = tunnels.sites
+  bottom = sites[sites.size - 1].row
+  rooms = if scale.pairs == 1 {
+    List.filled_by(sites.size, pocket => [Pocket(pocket)].list())
+  } else {
+    tunnels.passages.map(passage => [passage.one, passage.other].sorted())
+  }
+
+  queen = try rng.choice(rooms.filter(room => room.all(pocket => sites[pocket].row == bottom)))
+  garden =
+    try rng.choice(rooms.filter(room => room.all(pocket => 0 < sites[pocket].row < bottom - 1)))
+  Mound(tunnels, rng.between(scale.least_breath, 3), queen, garden)
+}
+
+// Fresh air has just come in at the chimney, and the queen has breathed her own air damp.
+fn first_dawn(edit rng: Rng, mound: Mound) -> Position {
+  var beads = List.filled(mound.tunnels.sites.size, Air.stale)
+  for chimney, pocket in mound.queen {
+    beads[chimney] = :fresh
+    beads[pocket] = :damp
+  }
+
+  is_plugged = rng.choice(mound.pluggings()) else panic("any network with a fork can be plugged")
+  Position { beads, is_plugged, phase: :day }
+}
