@@ -108,6 +108,17 @@ pub fn Mound.is_won(self, position: Position) -> Bool {
     and @garden.all(pocket => position.beads[pocket] is :damp)
 }
 
+// Where a player ends up after these moves, or none if one of them is refused.
+pub spec fn played(mound: Mound, start: Position, moves: [Move]) -> Position? {
+  last = moves.last() else return start
+  before = try played(mound, start, moves[..moves.size - 1])
+  if mound.fits(before) and mound.turn(before, last) returns after { after } else { none }
+}
+
+pub spec fn wins(mound: Mound, start: Position, moves: [Move]) -> Bool {
+  played(mound, start, moves) is some(end) and mound.fits(end) and mound.is_won(end)
+}
+
 // Whatever move was just made, waiting out the next phase puts every bead back where it was. So a
 // day and a night with no plug moved between them change nothing, in either order.
 pub proof fn waiting_undoes_a_turn(mound: Mound, before: Position, move: Move) {
