@@ -44,6 +44,20 @@ pub fn Tunnels.open_loop(self, is_plugged: [Bool]) -> Ring? {
   Ring { pockets }
 }
 
+// The fewest steps from one pocket to another, if there were no plugs in the way.
+pub fn Tunnels.distance(self, from: Pocket, to: Pocket) -> Int {
+  all = @passages + @vents
+  var reached = Set.of([from])
+  for steps in 0..@sites.size {
+    if reached.has(to) { return steps }
+    for passage in all.filter(p => reached.has(p.one) or reached.has(p.other)) {
+      reached.extend([passage.one, passage.other])
+    }
+  }
+
+  panic("a mound's tunnels are all joined")
+}
+
 fn reaches_all(open: [Passage], pocket_count: Int) -> Bool {
   var reached: List<Pocket> = [0]
   while open.first_where(p => reached.has(p.one) != reached.has(p.other)) is some(passage) {

@@ -32,3 +32,7 @@ test "a site touches its six neighbours" {
   expect not middle.touches(middle)
   expect not middle.touches(Site { row: 3, column: 2 })
 }
+
+test "a distance is counted along the tunnels" {
+  expect [0, 1, 2, 3, 4, 5, 6].map(to => wheel().distance(0, to)) == [0, 1, 1, 1, 2, 2, 3]
+}

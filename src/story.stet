@@ -1,0 +1,114 @@
+// A game as it was played, with each bead followed by name.
+import ./air { Phase, Pocket, Ring }
+import ./game { Air, Mound, Move, Position }
+
+// A bead is known by the pocket that it started in.
+pub data Bead { home: Pocket }
+
+// The mound at one dawn or dusk.
+pub data Snapshot {
+  position: Position,
+  beads: List<Bead>,  // which bead is in each pocket
+  ring: Ring,         // the open loop
+}
+
+// A move, and the day or night that followed it.
+pub data Turn { day: Int, phase: Phase, move: Move, after: Snapshot }
+
+pub type Story {
+  pub readonly mound: Mound,
+  pub readonly start: Snapshot,
+  pub readonly turns: List<Turn>,
+}
+
+pub fn Story.new(mound: Mound, position: Position) -> Story {
+  beads = List.filled_by(position.beads.size, home => Bead { home })
+  Story { mound, start: Snapshot { position, beads, ring: ring_of(mound, position) }, turns: [] }
+}
+
+fn ring_of(mound: Mound, position: Position) -> Ring {
+  mound.open_loop(position.is_plugged) else panic("a loop is open at the start and after any turn")
+}
+
+// The mound after this many turns.
+pub fn Story.at(self, turns: Int) -> read Snapshot {
+  if turns == 0 { @start } else { @turns[turns - 1].after }
+}
+
+pub fn Story.latest(self) -> read Snapshot { @at(@turns.size) }
+
+pub fn Story.is_won(self) -> Bool { @mound.is_won(@latest().position) }
+
+// Fails with the rules' refusal, and then changes nothing.
+pub fn Story.play(edit self, move: Move) {
+  phase = @latest().position.phase
+  position = @mound.turn(@latest().position, move)
+  ring = ring_of(@mound, position)
+  var beads = copy @latest().beads
+  ring.flow(edit beads, phase, @mound.breath)
+  @turns.push(Turn {
+    day: @turns.size / 2 + 1,
+    phase,
+    move,
+    after: Snapshot { position, beads, ring },
+  })
+}
+
+pub fn Turn.title(self) -> Text { "{@phase.title} {@day}" }
+
+pub fn Story.air_of(self, bead: Bead) -> Air { @start.position.beads[bead.home] }
+
+// Fresh beads are F1, F2 and so on, and damp ones D1, D2. Stale beads have no names.
+pub fn Story.name_of(self, bead: Bead) -> Text? {
+  air = @air_of(bead)
+  number = @start.position.beads[..bead.home].count(other => other == air) + 1
+  match air {
+    :fresh => "F{number}"
+    :damp => "D{number}"
+    :stale => none
+  }
+}
+
+pub fn Story.named_beads(self) -> List<Bead> {
+  @start.beads.filter(bead => @name_of(bead) is not none)
+}
+
+fn pocket_of(beads: [Bead], bead: Bead) -> Pocket { beads.find(bead) else panic("a bead was lost") }
+
+// The pockets that the bead passes through in the turn with this index, including the first and
+// the last. There's just one if it's off the loop.
+pub fn Story.leg(self, bead: Bead, turn: Int) -> List<Pocket> {
+  var beads = copy @at(turn).beads
+  var pockets: List<Pocket> = [pocket_of(beads, bead)]
+  for _ in 0..@mound.breath {
+    @turns[turn].after.ring.flow(edit beads, @turns[turn].phase, 1)
+    pockets.push(pocket_of(beads, bead))
+  }
+
+  pockets.dedup()
+  pockets
+}
+
+// Every pocket that the bead has passed through, in order.
+pub fn Story.journey(self, bead: Bead) -> List<Pocket> {
+  var pockets: List<Pocket> = [bead.home]
+  for turn in 0..@turns.size { pockets.extend(@leg(bead, turn)[1..]) }
+  pockets
+}
+
+// How many steps the bead has taken, and how few would have brought it to the same pocket.
+pub data Detour { steps: Int, needed: Int }
+
+pub fn Story.detour(self, bead: Bead) -> Detour {
+  journey = @journey(bead)
+  Detour {
+    steps: journey.size - 1,
+    needed: @mound.tunnels.distance(bead.home, journey[journey.size - 1]),
+  }
+}
+
+// The named bead that has wasted the most steps.
+pub fn Story.wanderer(self) -> Bead {
+  @named_beads().max_by(bead => @detour(bead).steps - @detour(bead).needed)
+    else panic("every bead is stale")
+}

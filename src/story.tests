@@ -1,0 +1,75 @@
+import ./samples { dawn, wheel, wheel_mound }
+
+fn two_days() -> Story {
+  var story = Story(wheel_mound(), dawn("FooFoDo", "ef"))
+  for move in [Move.wait, :carry(4, 1), :wait, :wait] { story.play(move) }
+  story
+}
+
+test "beads are named in the order of their first pockets" {
+  story = two_days()
+  expect story.named_beads().filter_map(bead => story.name_of(bead)) == ["F1", "F2", "D1"]
+  expect story.turns.map(turn => turn.title()) == ["Day 1", "Night 1", "Day 2", "Night 2"]
+}
+
+test "a bead is followed through each pocket, and rests while it's off the loop" {
+  story = two_days()
+  expect story.journey(Bead { home: 0 }) == [0, 1]
+  expect story.journey(Bead { home: 3 }) == [3, 0, 3, 0]
+  expect story.journey(Bead { home: 5 }) == [5, 2, 5, 2, 5]
+  expect story.detour(Bead { home: 5 }) == Detour { steps: 4, needed: 0 }
+  expect story.wanderer() == Bead { home: 5 }
+}
+
+test "a refused move leaves the story as it was" {
+  var story = two_days()
+  expect story.play(:carry(0, 2)) fails :nothing_to_lift
+  expect story == two_days()
+}
+
+type WheelVent = Int where 0 <= it < 7
+
+fn any_story(breath: air.Breath, carries: [(WheelVent, WheelVent)]) -> Story {
+  var story = Story(game.Mound(wheel(), breath, queen: [5], garden: [4]), dawn("FooFoDo", "ef"))
+  for (from, to) in carries {
+    story.play(:carry(from, to)) catch _ { story.play(:wait) }
+  }
+
+  story
+}
+
+test "named beads go where the rules send them, and never through a plug" (
+  breath: air.Breath,
+  carries: List<(WheelVent, WheelVent)>,
+) {
+  story = any_story(breath, carries)
+  for at, turn in story.turns {
+    expect turn.after.beads.map(bead => story.air_of(bead)) == turn.after.position.beads
+    var open = wheel().passages
+    for vent, passage in wheel().vents {
+      if not turn.after.position.is_plugged[vent] { open.push(passage) }
+    }
+
+    for pocket, bead in turn.after.beads {
+      leg = story.leg(bead, at)
+      expect story.at(at).beads[leg[0]] == bead and leg.last() == pocket
+      expect leg.size == if turn.after.ring.pockets.has(pocket) { breath + 1 } else { 1 }
+      for step in 1..leg.size {
+        expect open.any(passage => passage.joins(leg[step - 1], leg[step]))
+      }
+    }
+  }
+}
+
+// This is why a player can never be stuck in a mound that could be won at the start.
+test "any carry can be taken back in three turns" (
+  breath: air.Breath,
+  carries: List<(WheelVent, WheelVent)>,
+) {
+  var story = any_story(breath, carries)
+  before = copy story.latest()
+  (from, to) = (each(0..7), each(0..7))
+  story.play(:carry(from, to)) catch _ { return }
+  for move in [Move.wait, :carry(to, from), :wait] { story.play(move) }
+  expect story.latest() == before
+}
