@@ -20,6 +20,12 @@ pub data Ring { pockets: List<Pocket> }
 
 pub fn Ring.fits(self, pocket_count: Int) -> Bool { @pockets.all(pocket => pocket < pocket_count) }
 
+// Whether the air passes straight from one of these pockets to the other.
+pub fn Ring.runs_between(self, a: Pocket, b: Pocket) -> Bool {
+  (some(i), some(j)) = (@pockets.find(a), @pockets.find(b)) else return false
+  (i - j).abs() == 1 or (i - j).abs() == @pockets.size - 1
+}
+
 // The place on a ring of `size` pockets that's `distance` further on than `at`.
 spec fn ahead(at: Int, distance: Int, size: Int) -> Int {
   if at + distance < size { at + distance } else { at + distance - size }
