@@ -23,6 +23,12 @@ pub data Puzzle {
 
 pub fn Puzzle.par_days(self) -> Int { @answer.size / 2 }
 
+// A shortest win from a position that the player has come to.
+pub fn Puzzle.answer_from(self, position: Position) -> List<Move> {
+  if position == @start { return @answer }
+  solver.solve(@mound, position) else panic("any turn can be taken back, and the start can be won")
+}
+
 // Tries one mound after another, until the solver finds one that's neither trivial nor tedious.
 pub fn grow(seed: u64, scale: Scale) -> Puzzle {
   var rng = random.new(seed)

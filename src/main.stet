@@ -1,25 +1,84 @@
 // The command line. Only this module reads arguments or writes anything.
 import cli
+import io
+import system
+import ./game { Move }
 import ./growing { Scale }
-import ./story { Story }
-import ./text_map
+import ./notation { read_move, write_move }
+import ./report { Telling }
+import ./solver
+import ./story { Bead, Story }
 
-// A puzzle about termite ventilation, in which night undoes whatever day did.
+// A puzzle about termite ventilation, in which night undoes whatever day did. Make one move at each
+// dawn and each dusk: `a-c` carries a plug from vent a to vent c, and `wait` leaves them be.
 data Options {
   size: Scale = :medium,  // how big a mound to grow
+  trace: Text?,  // the bead to follow, such as F1 (the one with the longest detour by default)
   command: Command,
 }
 
 type Command =
-  | grow(seed: u64)  // show the mound that this number grows
+  | grow(seed: u64)                      // show the mound that this number grows
+  | play(seed: u64, moves: List<Text>)   // play these moves, from the first dawn
+  | solve(seed: u64, moves: List<Text>)  // play any moves given, and then a shortest win
 
-Options is cli.Cli { size as "-s --size", command as "COMMAND" }
+Options is cli.Cli {
+  size as "-s --size", trace as "-t --trace BEAD", command as "COMMAND"
+}
+
+// Why a run stops short.
+type Stop { exit_code: u8, message: Text }
+
+fn read_moves(words: [Text]) -> List<Move> {
+  words.map(word => {
+    read_move(word) else fail Stop {
+      exit_code: 2,
+      message: "\"{word}\" isn't a move. Write wait, or two vents, as in a-c",
+    }
+  })
+}
+
+fn play_all(edit tale: Story, moves: [Move]) {
+  for move in moves {
+    tale.play(move) catch refusal {
+      message = "move {tale.turns.size + 1}, {write_move(move)}, is refused: {refusal.reason}"
+      fail Stop { exit_code: 1, message }
+    }
+  }
+}
+
+fn bead_to_trace(tale: Story, name: Str?) -> Bead {
+  wanted = name else return tale.wanderer()
+  beads = tale.named_beads()
+  beads.first_where(bead => tale.name_of(bead) == wanted) else {
+    names = beads.filter_map(bead => tale.name_of(bead)).sorted().join(", ")
+    fail Stop { exit_code: 2, message: "there's no bead \"{wanted}\". This mound has {names}" }
+  }
+}
+
+fn tell(options: Options) -> Telling {
+  (seed, moves) = match options.command {
+    :grow(seed) => (seed, List<Move>())
+    :play(seed, words) | :solve(seed, words) => (seed, read_moves(words))
+  }
+
+  puzzle = growing.grow(seed, options.size)
+  var tale = Story(puzzle.mound, puzzle.start)
+  play_all(edit tale, moves)
+  if options.command is :solve(_, _) {
+    play_all(edit tale, puzzle.answer_from(tale.latest().position))
+  }
+
+  traced = bead_to_trace(tale, options.trace)
+  Telling { seed, scale: options.size, par_days: puzzle.par_days(), tale, traced }
+}
 
 fn main() -> u8 {
   options = cli.read<Options>("mound") catch e { return cli.report(e) }
-  :grow(seed) = options.command
-  puzzle = growing.grow(seed, options.size)
-  Console.print(text_map.draw(Story(puzzle.mound, puzzle.start)))
-  Console.print("\n{text_map.key}")
+  telling = tell(options) catch stop {
+    return io.report(stop.exit_code, "mound: {system.unquoted_line(stop.message)}")
+  }
+
+  Console.print(telling.text())
   0
 }

@@ -1,20 +1,80 @@
 // These tests run the real main on a simulated machine.
 import server/scenarios { CommandResult, run_command }
 
+// If these change, people's seeds no longer grow the mounds that they did.
+const grown: Str = embed "../test/grow-7.txt"
+const solved: Str = embed "../test/solve-7.txt"
+
 fn with_tool(scene: fn()) { scenarios.run(main, autostart: false, scene) }
+
+// The verdict, the detour and the moves.
+fn ending(arguments: Str) -> List<Text> {
+  outcome = run_command("--size small {arguments}")
+  expect outcome.exit_code == 0
+  outcome.stdout.lines().last_items(3).map(line => "{line}")
+}
 
 test "grow prints the seed's mound" with scenarios {
   with_tool(() => {
-    puzzle = growing.grow(7, :small)
-    map = text_map.draw(Story(puzzle.mound, puzzle.start))
-    expect run_command("grow 7 --size small")
-      == CommandResult { stdout: "{map}\n\n{text_map.key}\n" }
+    expect run_command("grow 7 --size small") == CommandResult { stdout: grown }
+    expect run_command("play 7 --size small") == CommandResult { stdout: grown }
+  })
+}
+
+test "playing the solver's moves tells the same story" with scenarios {
+  with_tool(() => {
+    expect run_command("solve 7 -s small") == CommandResult { stdout: solved }
+    expect run_command("play 7 -s small b-c c-a a-c c-b") == CommandResult { stdout: solved }
+  })
+}
+
+test "an untended mound gets nowhere" with scenarios {
+  with_tool(() => {
+    expect ending("play 7 wait wait --trace D1") == [
+      "It's dawn, and the mound isn't won yet.",
+      "D1 took 4 steps to end up back where it began.",
+      "Moves: wait wait",
+    ]
+    expect ending("play 7 wait")[0] == "It's dusk, and the mound isn't won yet."
+  })
+}
+
+test "the solver carries on from the player's moves" with scenarios {
+  with_tool(() => {
+    expect ending("solve 7 wait wait wait") == [
+      "The queen breathes easy after 4 days, 2 over par.",
+      "D1 took 12 steps to end up 2 from its start.",
+      "Moves: wait wait wait wait b-c c-a a-c c-b",
+    ]
+    expect run_command("solve 7 -s small b-c c-a a-c c-b") == CommandResult { stdout: solved }
+  })
+}
+
+test "a refused move exits with 1, and says which it was" with scenarios {
+  with_tool(() => {
+    expect run_command("play 7 -s small wait a-b") == CommandResult {
+      exit_code: 1,
+      stderr: "mound: move 2, a-b, is refused: there's no plug in the first vent\n",
+    }
+
+    expect run_command("solve 7 -s small b-z") == CommandResult {
+      exit_code: 1,
+      stderr: "mound: move 1, b-z, is refused: this mound has no such vent\n",
+    }
   })
 }
 
 test "a bad command line exits with 2" with scenarios {
   with_tool(() => {
-    arguments = each("", "grow", "grow -1", "grow 18446744073709551616", "grow 1 --size huge")
+    arguments = each(
+      "",
+      "grow",
+      "grow -1",
+      "grow 18446744073709551616",
+      "grow 1 --size huge",
+      "play 1 bc",
+      "solve 7 -s small --trace F2",
+    )
     outcome = run_command(arguments)
     expect outcome.exit_code == 2 and outcome.stdout == ""
   })
