@@ -2,6 +2,7 @@
 import cli
 import io
 import system
+import ./art/storyboard
 import ./game { Move }
 import ./growing { Scale }
 import ./notation { read_move, write_move }
@@ -14,6 +15,7 @@ import ./story { Bead, Story }
 data Options {
   size: Scale = :medium,  // how big a mound to grow
   trace: Text?,  // the bead to follow, such as F1 (the one with the longest detour by default)
+  out: cli.File?,  // save a storyboard here, as SVG
   command: Command,
 }
 
@@ -23,7 +25,7 @@ type Command =
   | solve(seed: u64, moves: List<Text>)  // play any moves given, and then a shortest win
 
 Options is cli.Cli {
-  size as "-s --size", trace as "-t --trace BEAD", command as "COMMAND"
+  size as "-s --size", trace as "-t --trace BEAD", out as "-o --out", command as "COMMAND"
 }
 
 // Why a run stops short.
@@ -77,6 +79,12 @@ fn main() -> u8 {
   options = cli.read<Options>("mound") catch e { return cli.report(e) }
   telling = tell(options) catch stop {
     return io.report(stop.exit_code, "mound: {system.unquoted_line(stop.message)}")
+  }
+
+  if options.out is some(file) {
+    io.save_or_print(file.path(), add => add(storyboard.draw(telling))) catch e {
+      return io.report(3, "mound: the storyboard wasn't saved: {e}")
+    }
   }
 
   Console.print(telling.text())

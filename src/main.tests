@@ -1,5 +1,5 @@
 // These tests run the real main on a simulated machine.
-import server/scenarios { CommandResult, run_command }
+import server/scenarios { CommandResult, read_file, run_command }
 
 // If these change, people's seeds no longer grow the mounds that they did.
 const grown: Str = embed "../test/grow-7.txt"
@@ -77,5 +77,21 @@ test "a bad command line exits with 2" with scenarios {
     )
     outcome = run_command(arguments)
     expect outcome.exit_code == 2 and outcome.stdout == ""
+  })
+}
+
+test "--out saves a picture, and prints the same as ever" with scenarios {
+  with_tool(() => {
+    expect run_command("solve 7 -s small -o board.svg") == CommandResult { stdout: solved }
+    expect (read_file("board.svg") else "").starts_with("<svg xmlns=")
+  })
+}
+
+test "a picture that can't be saved exits with 3, and a refused move saves none" with scenarios {
+  with_tool(() => {
+    outcome = run_command("grow 7 -s small -o missing/board.svg")
+    expect outcome.exit_code == 3 and outcome.stderr.contains("wasn't saved")
+    expect run_command("play 7 -s small a-b -o board.svg").exit_code == 1
+    expect read_file("board.svg") is none
   })
 }

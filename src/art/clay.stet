@@ -1,0 +1,93 @@
+// Points, curves and the few kinds of SVG element that the pictures are modelled from.
+import markup
+
+// The filters, and the figures that `stamp` places.
+pub const materials: Html = embed "materials.svg"
+
+// The size of one picture. The filters in materials.svg cover the same area.
+pub const width = 560
+pub const height = 640
+
+pub data Point { x: F64, y: F64 }
+
+pub fn Point.shifted(self, x: F64, y: F64) -> Point { Point { x: @x + x, y: @y + y } }
+
+// The point that's this fraction of the way to the other.
+pub fn Point.toward(self, other: Point, fraction: F64) -> Point {
+  @shifted((other.x - @x) * fraction, (other.y - @y) * fraction)
+}
+
+pub fn Point.distance(self, other: Point) -> F64 { (other.x - @x).hypot(other.y - @y) }
+
+// The direction of the other point, in degrees clockwise from the right.
+pub fn Point.bearing(self, other: Point) -> F64 { (other.y - @y).atan2(other.x - @x).to_degrees() }
+
+pub fn Point.stepped(self, bearing: F64, length: F64) -> Point {
+  @shifted(length * bearing.to_radians().cos(), length * bearing.to_radians().sin())
+}
+
+pub fn Point.text(self) -> Text { "{@x.to_fixed(1)} {@y.to_fixed(1)}" }
+
+// Path data for a smooth curve through the points, which is a Catmull-Rom spline.
+pub fn curve(points: [Point]) -> Text {
+  require not points.is_empty()
+
+  var path = "M{points[0].text()}"
+  for at in 1..points.size {
+    (from, to) = (points[at - 1], points[at])
+    (before, after) = (points[max(at - 2, 0)], points[min(at + 1, points.size - 1)])
+    leaving = from.shifted((to.x - before.x) / 6.0, (to.y - before.y) / 6.0)
+    arriving = to.shifted((from.x - after.x) / 6.0, (from.y - after.y) / 6.0)
+    path.add("C{leaving.text()} {arriving.text()} {to.text()}")
+  }
+
+  path
+}
+
+// A thick, flat piece with this outline.
+pub fn slab(outline: Str, colour: Str) -> Html {
+  "<path d='{outline}Z' fill='{colour}' filter='url(#slab)'/>"
+}
+
+// A snake of plasticine along a path.
+pub fn coil(path: Str, colour: Str, thickness: Int) -> Html {
+  "<path d='{path}' fill='none' stroke='{colour}' stroke-width='{thickness}'/>"
+}
+
+pub fn disc(at: Point, radius: Int, colour: Str) -> Html {
+  "<circle r='{radius}' fill='{colour}' transform='translate({at.text()})'/>"
+}
+
+// Places one of the figures in materials.svg. `colour` fills the parts that have none of their own.
+pub fn stamp(
+  figure: Literal,
+  at: Point,
+  angle: F64 = 0.0,
+  scale: F64 = 1.0,
+  colour: Str = "none",
+) -> Html {
+  transform = "translate({at.text()}) rotate({angle.to_fixed(0)}) scale({scale.to_fixed(2)})"
+  "<use href='#{figure}' transform='{transform}' fill='{colour}'/>"
+}
+
+// Text that's centred on the point.
+pub fn label(text: Str, at: Point, size: Int, colour: Str) -> Html {
+  "<text dy='.35em' font-size='{size}' fill='{colour}' transform='translate({at.text()})'>{text}</text>"
+}
+
+// Rounds the pieces off, and lifts them from what's behind.
+pub fn rolled(pieces: [Html]) -> Html { "<g filter='url(#roll)'>{pieces}</g>\n" }
+
+// Sinks the pieces into what's behind.
+pub fn gouged(pieces: [Html]) -> Html { "<g filter='url(#gouge)'>{pieces}</g>\n" }
+
+test "a curve through points on a line stays on the line" {
+  points = [0.0, 6.0, 12.0].map(x => Point { x, y: 1.0 })
+  expect curve(points) == "M0.0 1.0C1.0 1.0 4.0 1.0 6.0 1.0C8.0 1.0 11.0 1.0 12.0 1.0"
+}
+
+test "bearings go clockwise, as SVG's rotations do" {
+  origin = Point { x: 0.0, y: 0.0 }
+  expect origin.bearing(Point { x: 0.0, y: 5.0 }) == 90.0
+  expect origin.stepped(90.0, 5.0).text() == "0.0 5.0"
+}

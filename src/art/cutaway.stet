@@ -1,0 +1,116 @@
+// One picture of the mound, with its sky, beads and plugs.
+import markup
+import ../air { Phase, Ring }
+import ../game { Air }
+import ../notation { vent_name }
+import ../story { Snapshot, Story }
+import ./clay { Point, coil, disc, label, rolled, slab, stamp }
+import ./model { Plan }
+
+pub table Sky | colour: Str | glow: Str {
+  dawn        | "#f7b9b0"   | "#ffd9a0"
+  day         | "#74c4ea"   | "#a5dcf2"
+  dusk        | "#9a6bb0"   | "#f29468"
+  night       | "#2a3170"   | "#414a96"
+}
+
+table colour_of(air: Air) -> Str {
+  :fresh => "#8fe6ff"
+  :damp  => "#86cf45"
+  :stale => "#b3a398"
+}
+
+const ink = "#2b1a12"
+
+fn at(x: F64, y: F64) -> Point { Point { x, y } }
+
+fn heavens(sky: Sky) -> Html {
+  var figures: List<Html> = match sky {
+    :dawn => [stamp("sun", at(52.0, 190.0)), stamp("cloud", at(480.0, 70.0))]
+    :day => [stamp("sun", at(72.0, 72.0)), stamp("cloud", at(484.0, 104.0))]
+    :dusk => [stamp("sun", at(508.0, 190.0)), stamp("star", at(70.0, 60.0))]
+    :night => [stamp("moon", at(488.0, 74.0))]
+  }
+
+  if sky is :night {
+    for star in [
+      at(44.0, 50.0),
+      at(120.0, 34.0),
+      at(88.0, 116.0),
+      at(28.0, 186.0),
+      at(416.0, 30.0),
+      at(524.0, 172.0),
+    ] {
+      figures.push(stamp("star", star, star.x))
+    }
+  }
+
+  prints = [
+    at(40.0, 130.0),
+    at(150.0, 80.0),
+    at(420.0, 70.0),
+    at(520.0, 30.0),
+    at(24.0, 300.0),
+    at(536.0, 270.0),
+  ]
+  Html.join([
+    slab("M-30-30H590V540H-30", sky.colour),
+    slab("M-30 250Q90 205 230 240T590 225V540H-30", sky.glow),
+    Html.join(prints.map(spot => stamp("thumb", spot, spot.x + spot.y, 1.3))),
+    rolled(figures),
+  ])
+}
+
+// Lines the open loop, with arrows that show which way the air is about to go.
+fn draught(tale: Story, plan: Plan, ring: Ring, phase: Phase) -> Html {
+  var way = ring.pockets + [ring.pockets[0]]
+  if phase is :night { way.reverse() }
+  var pieces: List<Html> = [coil(plan.line(way), "#f08a24", 17)]
+  for step in 1..way.size {
+    (from, to) = (plan.pockets[way[step - 1]], plan.pockets[way[step]])
+    is_vent = tale.mound.tunnels.vents.any(vent => vent.joins(way[step - 1], way[step]))
+    if not is_vent {
+      pieces.push(stamp("arrow", from.toward(to, 0.5), from.bearing(to)))
+    }
+  }
+
+  rolled(pieces)
+}
+
+fn vents(tale: Story, plan: Plan, is_plugged: [Bool]) -> Html {
+  var pieces = List<Html>(), names = List<Html>()
+  for vent, passage in tale.mound.tunnels.vents {
+    middle = plan.middle(passage)
+    pieces.push(stamp("vent", middle, plan.bearing(passage)))
+    if is_plugged[vent] { pieces.push(stamp("plug", middle, plan.bearing(passage))) }
+    names.push(label(vent_name(vent), middle.shifted(0.0, -1.0), 20, "#fff"))
+  }
+
+  "{rolled(pieces)}<g stroke='{ink}' stroke-width='3' paint-order='stroke'>{names}</g>"
+}
+
+fn beads(tale: Story, plan: Plan, snapshot: Snapshot) -> Html {
+  var pieces = List<Html>(), names = List<Html>()
+  for pocket, bead in snapshot.beads {
+    (here, air) = (plan.pockets[pocket], tale.air_of(bead))
+
+    // A bead keeps its size and the angle of its thumbprint wherever it goes.
+    scale = if air is :stale { 0.9 } else { 1.15 }
+    pieces.push(stamp("bead", here, F64(bead.home * 137 % 360), scale, colour_of(air)))
+    if tale.name_of(bead) is some(name) { names.push(label(name, here, 16, ink)) }
+  }
+
+  "{rolled(pieces)}{names}"
+}
+
+// Draws on top of the figure named "model", which `model.sculpt` makes.
+pub fn draw(tale: Story, plan: Plan, snapshot: Snapshot, sky: Sky) -> Html {
+  Html.join([
+    heavens(sky),
+    "<use href='#model'/>",
+    draught(tale, plan, snapshot.ring, snapshot.position.phase),
+    rolled(model.residents(tale.mound, plan)),
+    vents(tale, plan, snapshot.position.is_plugged),
+    beads(tale, plan, snapshot),
+  ])
+}
