@@ -6,12 +6,13 @@ import ../notation { vent_name }
 import ../story { Snapshot, Story }
 import ./clay { Point, coil, disc, label, rolled, slab, stamp }
 import ./model { Plan }
+import ./termites
 
-pub table Sky | colour: Str | glow: Str {
-  dawn        | "#f7b9b0"   | "#ffd9a0"
-  day         | "#74c4ea"   | "#a5dcf2"
-  dusk        | "#9a6bb0"   | "#f29468"
-  night       | "#2a3170"   | "#414a96"
+table Sky | colour: Str | glow: Str {
+  dawn    | "#f7b9b0"   | "#ffd9a0"
+  day     | "#74c4ea"   | "#a5dcf2"
+  dusk    | "#9a6bb0"   | "#f29468"
+  night   | "#2a3170"   | "#414a96"
 }
 
 table colour_of(air: Air) -> Str {
@@ -77,7 +78,7 @@ fn draught(tale: Story, plan: Plan, ring: Ring, phase: Phase) -> Html {
   rolled(pieces)
 }
 
-fn vents(tale: Story, plan: Plan, is_plugged: [Bool]) -> Html {
+fn vents(tale: Story, plan: Plan, is_plugged: [Bool], workers: Html) -> Html {
   var pieces = List<Html>(), names = List<Html>()
   for vent, passage in tale.mound.tunnels.vents {
     middle = plan.middle(passage)
@@ -86,7 +87,7 @@ fn vents(tale: Story, plan: Plan, is_plugged: [Bool]) -> Html {
     names.push(label(vent_name(vent), middle.shifted(0.0, -1.0), 20, "#fff"))
   }
 
-  "{rolled(pieces)}<g stroke='{ink}' stroke-width='3' paint-order='stroke'>{names}</g>"
+  "{rolled(pieces)}{workers}<g stroke='{ink}' stroke-width='3' paint-order='stroke'>{names}</g>"
 }
 
 fn beads(tale: Story, plan: Plan, snapshot: Snapshot) -> Html {
@@ -104,13 +105,39 @@ fn beads(tale: Story, plan: Plan, snapshot: Snapshot) -> Html {
 }
 
 // Draws on top of the figure named "model", which `model.sculpt` makes.
-pub fn draw(tale: Story, plan: Plan, snapshot: Snapshot, sky: Sky) -> Html {
+fn scenery(tale: Story, plan: Plan, sky: Sky) -> Html {
+  "{heavens(sky)}<use href='#model'/>{rolled(model.residents(tale.mound, plan))}"
+}
+
+// The turn with this index, just before the air flows: the beads haven't moved yet, the plug is on
+// its way, and the loop that's lit is the one that it will leave open.
+pub fn of_turn(tale: Story, plan: Plan, index: Int) -> Html {
+  (before, turn) = (tale.at(index), tale.turns[index])
+  var is_plugged = copy before.position.is_plugged
+  workers = match turn.move {
+    :wait => termites.napping(tale.mound, plan)
+    :carry(from, to) => {
+      is_plugged[from] = false
+      termites.lugging(tale.mound, plan, from, to)
+    }
+  }
+
   Html.join([
-    heavens(sky),
-    "<use href='#model'/>",
-    draught(tale, plan, snapshot.ring, snapshot.position.phase),
-    rolled(model.residents(tale.mound, plan)),
-    vents(tale, plan, snapshot.position.is_plugged),
-    beads(tale, plan, snapshot),
+    scenery(tale, plan, if turn.phase is :day { :day } else { :night }),
+    draught(tale, plan, turn.after.ring, turn.phase),
+    beads(tale, plan, before),
+    vents(tale, plan, is_plugged, workers),
+  ])
+}
+
+// How things stand after the last turn.
+pub fn of_ending(tale: Story, plan: Plan) -> Html {
+  now = tale.latest()
+  workers: Html = if tale.is_won() { termites.dancing(tale.mound, plan) } else { "" }
+  Html.join([
+    scenery(tale, plan, if now.position.phase is :day { :dawn } else { :dusk }),
+    draught(tale, plan, now.ring, now.position.phase),
+    beads(tale, plan, now),
+    vents(tale, plan, now.position.is_plugged, workers),
   ])
 }

@@ -107,3 +107,16 @@
   <path d="M-38 14C-56 12-52-10-35-8C-32-28-6-30 0-16C12-28 32-18 29-5C50-8 52 14 34 15Z" fill="#fffaf0"/>
   <use href="#thumb" transform="translate(-12 -3) rotate(70) scale(.75)"/>
 </g>
+
+<!-- A crew under a plug, which is added separately. -->
+<g id="crew">
+  <use href="#termite" transform="translate(-17 23) rotate(-24)"/>
+  <use href="#termite" transform="translate(15 25) rotate(-6)"/>
+  <path d="M-35-8Q-40-2-36-1Q-32-2-35-8M31-3Q27 3 31 4Q35 3 31-3" fill="#bff0ff"/>
+</g>
+<g id="sleeper">
+  <use href="#termite" transform="translate(0 -15) scale(1 -1)"/>
+  <path d="M12-26H18L12-19H18M22-39H31L22-29H31" fill="none" stroke="#fff" stroke-width="2.4" stroke-linecap="round" stroke-linejoin="round"/>
+</g>
+<path id="socket" d="M-12-18Q0-23 12-18Q15 0 9 19Q0 22-9 19Q-15 0-12-18Z" fill="#e23b2b" fill-opacity=".3" stroke="#ff6a57" stroke-width="3.5" stroke-dasharray="5 5.5"/>
+<path id="heart" d="M0 9C-16-2-9-14 0-6C9-14 16-2 0 9Z" fill="#ff5f8f"/>

@@ -1,23 +1,99 @@
-// Lays the pictures out as an SVG file.
+// Lays the pictures out as an SVG file, with a caption under each.
 import markup
 import random
-import ../report { Telling }
-import ./clay
+import ../report { Telling, describe_move }
+import ./clay { Point, label, stamp }
 import ./cutaway
 import ./model { Plan }
 
+const gutter = 28
+const header_height = 150
+const caption_height = 72
+const panel_height = clay.height + caption_height
+
+const cream = "#fff3dc"
+
+data Panel { picture: Html, title: Text, caption: Text }
+
+fn panels(telling: Telling, plan: Plan) -> List<Panel> {
+  tale = telling.tale
+  var all = List<Panel>()
+  for index, turn in tale.turns {
+    picture = cutaway.of_turn(tale, plan, index)
+    all.push(Panel { picture, title: turn.title(), caption: describe_move(turn.move) })
+  }
+
+  title = if tale.turns.is_empty() {
+    "The first dawn"
+  } else if tale.is_won() {
+    "Won!"
+  } else {
+    "So far"
+  }
+
+  all.push(Panel { picture: cutaway.of_ending(tale, plan), title, caption: telling.verdict() })
+  all
+}
+
+// Chooses the width that leaves the fewest gaps in the last row.
+fn columns_for(count: Int) -> Int {
+  if count <= 4 { return count }
+  [4, 5, 3].min_by(columns => count.round_up(columns) - count) else panic("there are three widths")
+}
+
+fn centred(width: Int, y: Int) -> Point { Point { x: F64(width) / 2.0, y: F64(y) } }
+
+fn frame(panel: Panel, x: Int, y: Int) -> Html {
+  """
+    <g class="panel" transform="translate({x} {y})">
+    <rect width="{clay.width}" height="{panel_height}" rx="26" fill="{cream}"/>
+    <g clip-path="url(#frame)">{panel.picture}</g>
+    {label(panel.title, centred(clay.width, clay.height + 22), 25, "#a3401b")}
+    {label(panel.caption, centred(clay.width, clay.height + 50), 17, "#4a2c1c")}
+    </g>
+
+    """
+}
+
+fn header(telling: Telling, width: Int) -> Html {
+  Html.join([
+    label("The Mound Breathes Back", centred(width, 46), 38, "#f6b25e"),
+    label(telling.heading(), centred(width, 88), 21, cream),
+    label(aim(telling), centred(width, 120), 16, "#e0c7a8"),
+  ])
+}
+
+fn aim(telling: Telling) -> Text {
+  "F to the queen, D to the garden. The air moves {telling.tale.mound.breath} a turn."
+}
+
 pub fn draw(telling: Telling) -> Text {
   var rng = random.new(telling.seed)
-  tale = telling.tale
-  plan = Plan(edit rng, tale.mound)
-  sky: cutaway.Sky = if tale.latest().position.phase is :day { :dawn } else { :dusk }
+  plan = Plan(edit rng, telling.tale.mound)
+  all = panels(telling, plan)
+  columns = columns_for(all.size)
+  width = gutter + columns * (clay.width + gutter)
+  height = header_height + all.size.ceil_div(columns) * (panel_height + gutter)
+  var frames = List<Html>()
+  for at, panel in all {
+    x = gutter + at % columns * (clay.width + gutter)
+    frames.push(frame(panel, x, header_height + at / columns * (panel_height + gutter)))
+  }
+
   sheet: Html = """
-    <svg xmlns="http://www.w3.org/2000/svg" viewBox="0 0 {clay.width} {clay.height}"
+    <svg xmlns="http://www.w3.org/2000/svg" viewBox="0 0 {width} {height}"
       font-family="'Arial Rounded MT Bold', Nunito, 'DejaVu Sans', sans-serif" font-weight="bold"
       text-anchor="middle" stroke-linecap="round" stroke-linejoin="round">
-    <defs>{clay.materials}<g id="model">{model.sculpt(edit rng, tale.mound, plan)}</g></defs>
-    {cutaway.draw(tale, plan, tale.latest(), sky)}
-    </svg>
+    <title>{telling.heading()}</title>
+    <defs>
+    {clay.materials}
+    <clipPath id="frame"><rect width="{clay.width}" height="{clay.height}" rx="26"/></clipPath>
+    <g id="model">{model.sculpt(edit rng, telling.tale.mound, plan)}</g>
+    </defs>
+    <rect width="{width}" height="{height}" fill="#3a2720"/>
+    {header(telling, width)}
+    {frames}</svg>
+
     """
   sheet.xml()
 }

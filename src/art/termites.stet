@@ -1,0 +1,68 @@
+// The workers, who lug plugs, nap, and dance when the mound is won.
+import markup
+import ../game { Mound, Vent }
+import ./clay { Point, curve, rolled, stamp }
+import ./model { Plan }
+
+// Where the crew is caught on its way: clear of the beads and vents, but not far off its course.
+fn resting_place(mound: Mound, plan: Plan, from: Point, to: Point) -> Point {
+  obstacles = plan.pockets + mound.tunnels.vents.map(vent => plan.middle(vent))
+  var spots = List<Point>()
+  for row in 1..plan.rows.size {
+    (above, below) = (plan.rows[row - 1], plan.rows[row])
+    for down in 0..4 {
+      left = above.0.toward(below.0, F64(down) / 4.0).shifted(-56.0, 0.0)
+      right = above.1.toward(below.1, F64(down) / 4.0).shifted(56.0, 0.0)
+      spots.extend(List.filled_by(31, across => left.toward(right, F64(across) / 30.0)))
+    }
+  }
+
+  spots.min_by(spot => {
+    crowding = obstacles.sum(obstacle => max(56.0 - obstacle.distance(spot), 0.0))
+    10.0 * crowding + from.distance(spot).hypot(spot.distance(to))
+  }) else panic("a mound has several rows")
+}
+
+// A plug on its way between two vents, with footprints to show where from and where to.
+pub fn lugging(mound: Mound, plan: Plan, from: Vent, to: Vent) -> Html {
+  socket = mound.tunnels.vents[to]
+  (start, end) = (plan.middle(mound.tunnels.vents[from]), plan.middle(socket))
+  spot = resting_place(mound, plan, start, end)
+  footprints: Html = """
+    <path d='{curve([start, spot, end])}' fill='none' stroke='#c4231a' stroke-width='5'
+      stroke-dasharray='1 10'/>
+    """
+
+  // The crew faces the way that it's going.
+  facing = if end.x < spot.x { -1 } else { 1 }
+  crew: Html = """
+    <g transform='translate({spot.text()}) scale({facing} 1)'><use href='#crew' transform='scale(1.2)'/></g>
+    """
+
+  rolled([
+    footprints,
+    stamp("socket", end, plan.bearing(socket)),
+    crew,
+    stamp("plug", spot.shifted(0.0, -6.0), 90.0 - 8.0 * F64(facing)),
+  ])
+}
+
+// The floor on each side of the queen's chamber.
+fn beside_the_queen(mound: Mound, plan: Plan) -> List<Point> {
+  throne = model.throne(mound, plan)
+  [throne.shifted(-96.0, 4.0), throne.shifted(96.0, 4.0)]
+}
+
+pub fn napping(mound: Mound, plan: Plan) -> Html {
+  rolled(beside_the_queen(mound, plan).map(spot => stamp("sleeper", spot, scale: 1.2)))
+}
+
+pub fn dancing(mound: Mound, plan: Plan) -> Html {
+  var figures = List<Html>()
+  for spot in beside_the_queen(mound, plan) {
+    figures.push(stamp("termite", spot.shifted(8.0, -8.0), -60.0, 1.2))
+    figures.push(stamp("heart", spot.shifted(-18.0, -30.0), -15.0))
+  }
+
+  rolled(figures)
+}
