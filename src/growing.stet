@@ -6,13 +6,11 @@ import ./game { Air, Mound, Move, Position }
 import ./solver
 import ./tunnels { Tunnels }
 
-// `pairs` counts the fresh beads, and so the damp ones too. A large mound with a breath of 1 would
-// take the solver many seconds.
-pub table Scale | rows: Int | plugs: Int | pairs: Int | least_breath: Int | fewest_days: Int
-    | most_days: Int {
-  small  | 4 | 1 | 1 | 1 | 2 | 4
-  medium | 5 | 2 | 2 | 1 | 4 | 6
-  large  | 6 | 3 | 2 | 2 | 4 | 5
+// `pairs` counts the fresh beads, and so the damp ones too.
+pub table Scale | rows: Int | plugs: Int | pairs: Int | fewest_days: Int | most_days: Int {
+  small         | 4         | 1          | 1          | 2                | 4
+  medium        | 5         | 2          | 2          | 4                | 6
+  large         | 6         | 3          | 2          | 4                | 5
 }
 
 pub data Puzzle {
@@ -55,7 +53,9 @@ fn furnish(edit rng: Rng, tunnels: Tunnels, scale: Scale) -> Mound? {
   queen = try rng.choice(rooms.filter(room => room.all(pocket => sites[pocket].row == bottom)))
   garden =
     try rng.choice(rooms.filter(room => room.all(pocket => 0 < sites[pocket].row < bottom - 1)))
-  Mound(tunnels, rng.between(scale.least_breath, 3), queen, garden)
+
+  // With a breath of 1, the answer is mostly one plug carried to and fro, and it's slow to find.
+  Mound(tunnels, rng.between(2, 3), queen, garden)
 }
 
 // Fresh air has just come in at the chimney, and the queen has breathed her own air damp.
