@@ -73,7 +73,9 @@ pub fn Story.named_beads(self) -> List<Bead> {
   @start.beads.filter(bead => @name_of(bead) is not none)
 }
 
-fn pocket_of(beads: [Bead], bead: Bead) -> Pocket { beads.find(bead) else panic("a bead was lost") }
+pub fn pocket_of(beads: [Bead], bead: Bead) -> Pocket {
+  beads.find(bead) else panic("a bead was lost")
+}
 
 // The pockets that the bead passes through in the turn with this index, including the first and
 // the last. There's just one if it's off the loop.

@@ -3,10 +3,11 @@ import markup
 import ../air { Phase, Ring }
 import ../game { Air }
 import ../notation { vent_name }
-import ../story { Snapshot, Story }
+import ../story { Bead, Snapshot, Story }
 import ./clay { Point, coil, disc, label, rolled, slab, stamp }
 import ./model { Plan }
 import ./termites
+import ./thread
 
 table Sky | colour: Str | glow: Str {
   dawn    | "#f7b9b0"   | "#ffd9a0"
@@ -90,15 +91,24 @@ fn vents(tale: Story, plan: Plan, is_plugged: [Bool], workers: Html) -> Html {
   "{rolled(pieces)}{workers}<g stroke='{ink}' stroke-width='3' paint-order='stroke'>{names}</g>"
 }
 
-fn beads(tale: Story, plan: Plan, snapshot: Snapshot) -> Html {
+// A bead keeps its size and the angle of its thumbprint wherever it goes.
+fn bead_at(tale: Story, bead: Bead, here: Point) -> Html {
+  air = tale.air_of(bead)
+  scale = if air is :stale { 0.9 } else { 1.15 }
+  stamp("bead", here, F64(bead.home * 137 % 360), scale, colour_of(air))
+}
+
+fn name_at(tale: Story, bead: Bead, here: Point) -> Html {
+  if tale.name_of(bead) is some(name) { label(name, here, 16, ink) } else { "" }
+}
+
+fn beads(tale: Story, plan: Plan, snapshot: Snapshot, traced: Bead) -> Html {
   var pieces = List<Html>(), names = List<Html>()
   for pocket, bead in snapshot.beads {
-    (here, air) = (plan.pockets[pocket], tale.air_of(bead))
-
-    // A bead keeps its size and the angle of its thumbprint wherever it goes.
-    scale = if air is :stale { 0.9 } else { 1.15 }
-    pieces.push(stamp("bead", here, F64(bead.home * 137 % 360), scale, colour_of(air)))
-    if tale.name_of(bead) is some(name) { names.push(label(name, here, 16, ink)) }
+    here = plan.pockets[pocket]
+    if bead == traced { pieces.push(thread.halo(here)) }
+    pieces.push(bead_at(tale, bead, here))
+    names.push(name_at(tale, bead, here))
   }
 
   "{rolled(pieces)}{names}"
@@ -111,7 +121,7 @@ fn scenery(tale: Story, plan: Plan, sky: Sky) -> Html {
 
 // The turn with this index, just before the air flows: the beads haven't moved yet, the plug is on
 // its way, and the loop that's lit is the one that it will leave open.
-pub fn of_turn(tale: Story, plan: Plan, index: Int) -> Html {
+pub fn of_turn(tale: Story, plan: Plan, traced: Bead, index: Int) -> Html {
   (before, turn) = (tale.at(index), tale.turns[index])
   var is_plugged = copy before.position.is_plugged
   workers = match turn.move {
@@ -125,19 +135,40 @@ pub fn of_turn(tale: Story, plan: Plan, index: Int) -> Html {
   Html.join([
     scenery(tale, plan, if turn.phase is :day { :day } else { :night }),
     draught(tale, plan, turn.after.ring, turn.phase),
-    beads(tale, plan, before),
+    thread.next_leg(tale, plan, traced, index),
+    beads(tale, plan, before, traced),
     vents(tale, plan, is_plugged, workers),
   ])
 }
 
 // How things stand after the last turn.
-pub fn of_ending(tale: Story, plan: Plan) -> Html {
+pub fn of_ending(tale: Story, plan: Plan, traced: Bead) -> Html {
   now = tale.latest()
   workers: Html = if tale.is_won() { termites.dancing(tale.mound, plan) } else { "" }
   Html.join([
-    scenery(tale, plan, if now.position.phase is :day { :dawn } else { :dusk }),
+    scenery(tale, plan, last_sky(tale)),
     draught(tale, plan, now.ring, now.position.phase),
-    beads(tale, plan, now),
+    beads(tale, plan, now, traced),
     vents(tale, plan, now.position.is_plugged, workers),
   ])
+}
+
+// The ending again, dimmed, with the traced bead's whole journey laid over it.
+pub fn of_detour(tale: Story, plan: Plan, traced: Bead) -> Html {
+  now = tale.latest()
+  end = plan.pockets[story.pocket_of(now.beads, traced)]
+  Html.join([
+    scenery(tale, plan, last_sky(tale)),
+    beads(tale, plan, now, traced),
+    vents(tale, plan, now.position.is_plugged, ""),
+    "<rect width='{clay.width}' height='{clay.height}' fill='#23122e' opacity='.55'/>",
+    rolled([stamp("hoop", plan.pockets[traced.home])]),
+    thread.whole_journey(tale, plan, traced),
+    rolled([thread.halo(end), bead_at(tale, traced, end)]),
+    name_at(tale, traced, end),
+  ])
+}
+
+fn last_sky(tale: Story) -> Sky {
+  if tale.latest().position.phase is :day { :dawn } else { :dusk }
 }

@@ -120,3 +120,5 @@
 </g>
 <path id="socket" d="M-12-18Q0-23 12-18Q15 0 9 19Q0 22-9 19Q-15 0-12-18Z" fill="#e23b2b" fill-opacity=".3" stroke="#ff6a57" stroke-width="3.5" stroke-dasharray="5 5.5"/>
 <path id="heart" d="M0 9C-16-2-9-14 0-6C9-14 16-2 0 9Z" fill="#ff5f8f"/>
+<path id="dart" d="M9 0L-7-10Q-3 0-7 10Z"/>
+<circle id="hoop" r="24" fill="none" stroke="#ff4fa3" stroke-width="5" stroke-dasharray="4 8.5"/>

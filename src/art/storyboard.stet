@@ -16,10 +16,10 @@ const cream = "#fff3dc"
 data Panel { picture: Html, title: Text, caption: Text }
 
 fn panels(telling: Telling, plan: Plan) -> List<Panel> {
-  tale = telling.tale
+  (tale, traced) = (telling.tale, telling.traced)
   var all = List<Panel>()
   for index, turn in tale.turns {
-    picture = cutaway.of_turn(tale, plan, index)
+    picture = cutaway.of_turn(tale, plan, traced, index)
     all.push(Panel { picture, title: turn.title(), caption: describe_move(turn.move) })
   }
 
@@ -31,7 +31,21 @@ fn panels(telling: Telling, plan: Plan) -> List<Panel> {
     "So far"
   }
 
-  all.push(Panel { picture: cutaway.of_ending(tale, plan), title, caption: telling.verdict() })
+  all.push(Panel {
+    picture: cutaway.of_ending(tale, plan, traced),
+    title,
+    caption: telling.verdict(),
+  })
+
+  if not tale.turns.is_empty() {
+    picture = cutaway.of_detour(tale, plan, traced)
+    all.push(Panel {
+      picture,
+      title: "{telling.traced_name()}'s detour",
+      caption: telling.detour(),
+    })
+  }
+
   all
 }
 

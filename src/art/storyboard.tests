@@ -33,7 +33,8 @@ test "each panel shows the beads and plugs where the rules put them" {
   mound = telling.tale.mound
   var rng = random.new(seed), position = telling.tale.start.position
   plan = Plan(edit rng, mound)
-  drawn = panels_in(draw(telling))
+  var drawn = panels_in(draw(telling))
+  _ = drawn.pop()  // The detour has a test of its own.
   expect drawn.size == telling.tale.turns.size + 1
 
   for at, panel in drawn {
@@ -55,6 +56,25 @@ test "each panel shows the beads and plugs where the rules put them" {
 
     if move is some(next) { position = mound.turn(position, next) }
   }
+}
+
+test "the traced bead's legs are marked turn by turn, and then all together" {
+  telling = solved(u64(each(0..8)), :small, [])
+  (tale, traced) = (telling.tale, telling.traced)
+  var rng = random.new(telling.seed), moved = 0
+  plan = Plan(edit rng, tale.mound)
+  drawn = panels_in(draw(telling))
+  for at, turn in tale.turns {
+    pocket = story.pocket_of(turn.after.beads, traced)
+    has_moved = turn.after.ring.pockets.has(pocket)
+    expect (figure_at(drawn[at], "hoop", plan.pockets[pocket]) is not none) == has_moved
+    if has_moved { moved += 1 }
+  }
+
+  detour = drawn[tale.turns.size + 1]
+  expect figure_at(detour, "hoop", plan.pockets[traced.home]) is not none
+  expect detour.count("'#dart'") == moved
+  expect detour.contains(telling.detour())
 }
 
 test "the last row has as few gaps as it can" {
