@@ -60,7 +60,7 @@ pub fn sculpt(edit rng: Rng, mound: Mound, plan: Plan) -> Html {
     turrets(edit rng, plan),
     slab(curve(crust(edit rng, plan)), "#b9582b"),
     soil(edit rng),
-    slab(curve(cut_face(edit rng, plan)), "#eaa95a"),
+    slab(curve(cut_face(edit rng, mound, plan)), "#eaa95a"),
     thumbprints(edit rng, plan),
     hollows(mound, plan),
   ])
@@ -91,7 +91,12 @@ fn lumpy(edit rng: Rng, points: [Point]) -> List<Point> {
 
 // The outside of the mound, which rises to a chimney over each of the top two pockets.
 fn crust(edit rng: Rng, plan: Plan) -> List<Point> {
-  (left, right) = flanks(edit rng, plan, 72.0)
+  var (left, right) = flanks(edit rng, plan, 72.0)
+
+  // The tunnels may lean, but the crust never overhangs.
+  for at in 1..right.size { right[at].x = max(right[at].x, right[at - 1].x + 6.0) }
+  for at in reverse 1..left.size { left[at - 1].x = min(left[at - 1].x, left[at].x - 6.0) }
+
   (first, last) = plan.rows[0]
   var top = List<Point>()
   for at, foot in [first.shifted(-6.0, 0.0), last.shifted(6.0, 0.0)] {
@@ -111,7 +116,7 @@ fn crust(edit rng: Rng, plan: Plan) -> List<Point> {
 fn turrets(edit rng: Rng, plan: Plan) -> Html {
   (left, right) = plan.rows[plan.rows.size / 2]
   var spires = List<Html>()
-  for foot in [left.shifted(-58.0, 0.0), right.shifted(58.0, 0.0)] {
+  for foot in [left.shifted(-84.0, 0.0), right.shifted(84.0, 0.0)] {
     tip = nudged(edit rng, foot.shifted(0.0, -between(edit rng, 70.0, 150.0)), 8.0)
     outline: List<Point> = [
       Point { x: foot.x - 52.0, y: ground + 20.0 },
@@ -149,17 +154,17 @@ fn soil(edit rng: Rng) -> Html {
 }
 
 // Where the knife went through.
-fn cut_face(edit rng: Rng, plan: Plan) -> List<Point> {
+fn cut_face(edit rng: Rng, mound: Mound, plan: Plan) -> List<Point> {
   (left, right) = flanks(edit rng, plan, 50.0)
   (first, last) = plan.rows[0]
-  (low_left, low_right) = plan.rows[plan.rows.size - 1]
-  floor = low_left.toward(low_right, 0.5).shifted(0.0, 96.0)
   top: List<Point> = [first.shifted(-14.0, -44.0), last.shifted(14.0, -44.0)]
-  [floor, low_left.shifted(-34.0, 80.0)]
-    + left
-    + top
-    + right
-    + [low_right.shifted(34.0, 80.0), floor]
+
+  // It reaches down round the queen's chamber.
+  bed = throne(mound, plan)
+  low_left = Point { x: min(left[0].x + 16.0, bed.x - 84.0), y: bed.y + 14.0 }
+  low_right = Point { x: max(right[right.size - 1].x - 16.0, bed.x + 84.0), y: bed.y + 14.0 }
+  floor = low_left.toward(low_right, 0.5).shifted(0.0, 16.0)
+  [floor, low_left] + left + top + right + [low_right, floor]
 }
 
 fn thumbprints(edit rng: Rng, plan: Plan) -> Html {
@@ -185,16 +190,25 @@ fn centre(plan: Plan, room: [Pocket]) -> Point {
 // Where the queen lies.
 pub fn throne(mound: Mound, plan: Plan) -> Point { centre(plan, mound.queen).shifted(0.0, 66.0) }
 
+// The tunnels go over the rooms, so that a player can see which pockets are joined.
 fn hollows(mound: Mound, plan: Plan) -> Html {
-  dark = "#63361e"
-  passages = mound.tunnels.passages + mound.tunnels.vents
-  var holes = passages.map(passage => coil(plan.line([passage.one, passage.other]), dark, 31))
-  holes.extend(plan.pockets.map(pocket => disc(pocket, 20, dark)))
-
+  (earth, purple, green) = ("#63361e", "#7a3f80", "#47803c")
   bed = throne(mound, plan).shifted(0.0, -22.0)
-  holes.push(coil(curve([bed.shifted(-40.0, 0.0), bed.shifted(40.0, 0.0)]), "#5d2f5e", 54))
-  holes.push(coil(plan.line(mound.queen + mound.queen), "#5d2f5e", 58))
-  holes.push(coil(plan.line(mound.garden + mound.garden), "#35602f", 76))
+
+  // A room's pockets are listed twice, since a line needs two points even if they're the same.
+  var holes: List<Html> = [
+    coil(curve([bed.shifted(-40.0, 0.0), bed.shifted(40.0, 0.0)]), purple, 54),
+    coil(plan.line(mound.queen + mound.queen), purple, 62),
+    coil(plan.line(mound.garden + mound.garden), green, 76),
+  ]
+
+  for passage in mound.tunnels.passages + mound.tunnels.vents {
+    holes.push(coil(plan.line([passage.one, passage.other]), earth, 31))
+  }
+
+  holes.extend(plan.pockets.map(pocket => disc(pocket, 20, earth)))
+  holes.extend(mound.queen.map(pocket => disc(plan.pockets[pocket], 23, "#b565bd")))
+  holes.extend(mound.garden.map(pocket => disc(plan.pockets[pocket], 23, "#63b04f")))
   gouged(holes)
 }
 

@@ -78,7 +78,7 @@ fn header(telling: Telling, width: Int) -> Html {
 }
 
 fn aim(telling: Telling) -> Text {
-  "F to the queen, D to the garden. The air moves {telling.tale.mound.breath} a turn."
+  "F to the queen, D to the garden, {telling.tale.mound.breath} pockets at a breath."
 }
 
 pub fn draw(telling: Telling) -> Text {

@@ -43,7 +43,7 @@ pub fn lugging(mound: Mound, plan: Plan, from: Vent, to: Vent) -> Html {
     footprints,
     stamp("socket", end, plan.bearing(socket)),
     crew,
-    stamp("plug", spot.shifted(0.0, -6.0), 90.0 - 8.0 * F64(facing)),
+    stamp("plug", spot.shifted(0.0, -1.0), 90.0 - 8.0 * F64(facing)),
   ])
 }
 

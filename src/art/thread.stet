@@ -49,9 +49,16 @@ fn arrow(points: [Point], colour: Str) -> Html {
   rolled([coil(curve(points), colour, 7), stamp("dart", tip, heading, 1.2, colour)])
 }
 
+// Slides a pin along its arrow until it's clear of the others, if there's room.
+fn clear_spot(from: Point, to: Point, taken: [Point]) -> Point {
+  spots = [0.0, 0.25, 0.5, 0.75].map(fraction => from.toward(to, fraction))
+  spots.first_where(spot => taken.all(other => other.distance(spot) > 22.0)) else from
+}
+
 // Every leg of the bead's journey, gold by day and blue by night, each with its day's number.
 pub fn whole_journey(tale: Story, plan: Plan, bead: Bead) -> Html {
-  var arrows = List<Html>(), pins = List<Html>(), passes = Map<(Pocket, Pocket), Int>()
+  var arrows = List<Html>(), pins = List<Html>(), taken = List<Point>()
+  var passes = Map<(Pocket, Pocket), Int>()
   for index, turn in tale.turns {
     leg = tale.leg(bead, index)
     if leg.size == 1 { continue }
@@ -64,7 +71,8 @@ pub fn whole_journey(tale: Story, plan: Plan, bead: Bead) -> Html {
     points = alongside(plan, leg, 11.0 + 15.0 * F64(lane % 4))
 
     (colour, ink) = colours(turn.phase)
-    pin = points[0]
+    pin = clear_spot(points[0], points[1], taken)
+    taken.push(pin)
     arrows.push(arrow(points, colour))
     pins.push(
       "<g class='pin'>{rolled([disc(pin, 11, colour)])}{label("{turn.day}", pin, 15, ink)}</g>"
