@@ -67,6 +67,15 @@ pub fn Mound.turn(self, position: Position, move: Move) -> Position {
   require @fits(position)
   claim if succeeds { @fits(result) and result.phase == position.phase.next }
 
+  // A move is allowed just when it takes a plug to a free vent, or waits, and leaves a loop open.
+  claim if move is :wait { succeeds == (@open_loop(position.is_plugged) is not none) }
+  claim if move is :carry(from, to) {
+    succeeds
+      == (position.is_plugged.get(from) == true
+        and position.is_plugged.get(to) == false
+        and @open_loop(position.is_plugged.swapped(from, to)) is not none)
+  }
+
   // No bead and no plug is created or lost.
   claim if succeeds { is_permutation(result.beads, position.beads) }
   claim if succeeds { is_permutation(result.is_plugged, position.is_plugged) }

@@ -19,7 +19,7 @@ pub fn Telling.verdict(self) -> Text {
   }
 
   days = @tale.turns.size / 2
-  score = if days == @par_days { "at par" } else { "{days - @par_days} over par" }
+  score = if days == @par_days { "at par" } else { "{(days - @par_days).with_commas()} over par" }
   "The queen breathes easy after {days.with_noun("day", "days")}, {score}."
 }
 

@@ -2,9 +2,23 @@
 # Tries the built program, $PROGRAM. It runs in an empty folder.
 set -eu
 
+# The solver's moves, played by hand, win and make the very same report and storyboard.
+solve_and_replay() {
+  "$PROGRAM" solve "$@" -o solved.svg > solved.txt
+  grep -q 'at par' solved.txt
+  "$PROGRAM" play "$@" $(sed -n 's/^Moves: //p' solved.txt) -o played.svg > played.txt
+  cmp solved.txt played.txt
+  cmp solved.svg played.svg
+  python3 -c 'import sys, xml.etree.ElementTree as tree; tree.parse(sys.argv[1])' solved.svg
+}
+
 for size in small medium large; do
-  "$PROGRAM" grow 1 --size $size > first
-  "$PROGRAM" grow 1 --size $size > second
-  cmp first second
-  grep -q F1 first
+  for seed in 0 1 18446744073709551615; do
+    solve_and_replay $seed --size $size
+  done
 done
+
+# After a thousand untended days, the solver still has all of its work to do.
+"$PROGRAM" solve 1 $(yes wait | head -n 2000) -o long.svg > long.txt
+grep -q '1,000 over par' long.txt
+test "$(grep -c 'class="panel"' long.svg)" = 2010
