@@ -13,16 +13,20 @@ pub table Scale | rows: Int | plugs: Int | pairs: Int | fewest_days: Int | most_
   large         | 6         | 3          | 2          | 4                | 5
 }
 
-pub data Puzzle {
-  mound: Mound,
-  start: Position,
-  answer: List<Move>,  // a shortest win from the start
+// There's no way to make a puzzle that can't be won.
+pub type Puzzle { pub readonly mound: Mound, pub readonly start: Position, answer: List<Move> }
+  claim is_shortest_win(@mound, @start, @answer)
+
+pub spec fn is_shortest_win(mound: Mound, start: Position, moves: [Move]) -> Bool {
+  game.wins(mound, start, moves) and solver.needs_more_than(mound, start, moves.size - 1)
 }
 
 pub fn Puzzle.par_days(self) -> Int { @answer.size / 2 }
 
 // A shortest win from a position that the player has come to.
 pub fn Puzzle.answer_from(self, position: Position) -> List<Move> {
+  claim is_shortest_win(@mound, position, result)
+
   if position == @start { return @answer }
   solver.solve(@mound, position) else panic("any turn can be taken back, and the start can be won")
 }
