@@ -16,3 +16,17 @@
 5. The solver's answer wins when I play it, and I can't win in fewer turns.
 6. Every mound that I'm given can be won, and the same seed gives me the same mound.
 7. The storyboard shows the game that was played.
+
+## Other rules that a player would notice
+- A seed is a whole number from 0 to 2^64 - 1. The seed and the size together choose the mound.
+- Fresh beads start at the top of the mound, and damp ones in the queen's chamber. A small mound has
+  one of each, and the others have two. Every other bead is stale.
+- Each tunnel between two forks has one vent, and a plug can be carried to any free vent, however far.
+- Par is the length of a shortest win from the start: 2 to 4 days for a small mound, 4 to 6 for a
+  medium one, and 4 or 5 for a large one.
+- `play` makes every move that it's given, even after a win, and judges only where they end. It
+  exits with 0 whether or not they win.
+- If any move is refused, nothing is printed or saved but the reason.
+- Only fresh and damp beads have names, so only they can be traced. Without `--trace`, it's the one
+  that has wasted the most steps. The distance that a detour is compared with ignores the plugs.
+- `-o` replaces the file that it names.
