@@ -65,13 +65,14 @@ pub fn Ring.flow<T: Copy>(self, edit beads: List<T>, phase: Phase, breath: Breat
   claim has_flowed(self, phase, breath, old beads, beads)
 
   for done in 0..breath {
-    invariant is_permutation(beads, old beads)
     invariant has_flowed(self, phase, done, old beads, beads)
 
     spec before = beads
     match phase {
       :day => {
         @step_forward(edit beads)
+
+        // One more step turns the ring one pocket further. A night is the same, read backward.
         proof turns_add_up(@pockets, done, 1, old beads, before, beads)
       }
       :night => {
@@ -89,7 +90,6 @@ fn Ring.step_forward<T: Copy>(self, edit beads: List<T>) {
   claim is_turned(@pockets, 1, old beads, beads)
 
   for at in reverse 1..@pockets.size {
-    invariant is_permutation(beads, old beads)
     invariant is_moved_back(@pockets, @pockets.size - 1, at - 1, old beads, beads)
 
     beads.swap(@pockets[at - 1], @pockets[at])
@@ -103,7 +103,7 @@ fn Ring.step_back<T: Copy>(self, edit beads: List<T>) {
   claim is_turned(@pockets, 1, beads, old beads)
 
   for at in 1..@pockets.size {
-    invariant is_permutation(beads, old beads)
+    // Read backward, the swaps so far are a step forward on the first part of the ring.
     invariant is_moved_back(@pockets, at - 1, 0, beads, old beads)
 
     beads.swap(@pockets[at - 1], @pockets[at])
