@@ -111,6 +111,19 @@ pub fn Mound.turn(self, position: Position, move: Move) -> Position {
 // The goal only counts at dawn, once the night has had its chance to undo the day.
 pub fn Mound.is_won(self, position: Position) -> Bool {
   require @fits(position)
+  claim result
+    == (position.phase is :day
+      and (every pocket in @queen { position.beads[pocket] is :fresh })
+      and (every pocket in @garden { position.beads[pocket] is :damp }))
+
+  // Nobody wins while the queen breathes bad air, or while any of the garden is dry.
+  claim every pocket, bead in position.beads {
+    if @queen.has(pocket) and bead is :damp | :stale { not result }
+  }
+
+  claim every pocket, bead in position.beads {
+    if @garden.has(pocket) and bead is :fresh | :stale { not result }
+  }
 
   position.phase is :day
     and @queen.all(pocket => position.beads[pocket] is :fresh)

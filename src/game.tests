@@ -34,6 +34,13 @@ test "both the queen and the garden have to be served, and at dawn" {
   expect not mound.is_won(Position { ..dawn("ooooDFo", "ef"), phase: :night })
 }
 
+test "of all the ways to fill two rooms of two pockets, only one wins" {
+  mound = Mound(wheel(), 1, queen: [5, 6], garden: [3, 4])
+  beads = each("F", "D", "o") + each("F", "D", "o") + each("F", "D", "o") + each("F", "D", "o")
+  position = Position { ..dawn("FDo{beads}", "ef"), phase: each(:day, :night) }
+  expect mound.is_won(position) == (beads == "DDFF" and position.phase is :day)
+}
+
 test "the loops that are found in advance are the tunnels' own" (is_plugged: [Bool; 7]) {
   expect wheel_mound().open_loop(is_plugged) == wheel().open_loop(is_plugged)
 }

@@ -52,3 +52,35 @@ test "the answer wins, and trying everything finds nothing shorter" {
   for move in moves { position = mound.turn(position, move) }
   expect mound.is_won(position)
 }
+
+// The beads are read here, and not by `Mound.is_won`, which the solver shares with the player.
+test "the answer fills both pockets of each room, and no shorter game does" {
+  var rng = random.new(each(0..12))
+  mound = game.Mound(wheel(), 1, queen: [5, 6], garden: [3, 4])
+  var start = dawn("FFDDooo", "ef")
+  rng.shuffle(edit start.beads)
+  goal = dawn("oooDDFF", "").beads
+
+  var position = copy start, reached = Set.of([start])
+  for move in solve(mound, start) else panic("with a breath of 1, the wheel can always be won") {
+    expect not reached.any(other => other.beads == goal and other.phase is :day)
+    reached = after_one_turn(mound, reached)
+    position = mound.turn(position, move)
+  }
+
+  expect position.beads == goal and position.phase is :day
+}
+
+fn after_one_turn(mound: Mound, positions: Set<Position>) -> Set<Position> {
+  var reached = Set<Position>()
+  for position in positions {
+    reached.add(mound.turn(position, :wait))
+    for from in 0..7 {
+      for to in 0..7 {
+        reached.add(mound.turn(position, :carry(from, to)) catch _ { continue })
+      }
+    }
+  }
+
+  reached
+}
