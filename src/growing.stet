@@ -33,6 +33,8 @@ pub fn Puzzle.answer_from(self, position: Position) -> List<Move> {
 
 // Tries one mound after another, until the solver finds one that's neither trivial nor tedious.
 pub fn grow(seed: u64, scale: Scale) -> Puzzle {
+  claim 2 * scale.fewest_days <= result.answer.size <= 2 * scale.most_days
+
   var rng = random.new(seed)
   loop {
     tunnels = digging.dig(edit rng, scale.rows, scale.plugs) else continue

@@ -8,6 +8,15 @@ test "a grown mound has its scale's beads and plugs, and is won at par" {
   expect puzzle.start.is_plugged.count(it => it) == scale.plugs
   expect puzzle.mound.open_loop(puzzle.start.is_plugged) is not none
 
+  // It starts at a dawn, with the fresh beads at the top and the damp ones with the queen.
+  (mound, sites) = (puzzle.mound, puzzle.mound.tunnels.sites)
+  expect puzzle.start.phase is :day and mound.breath is 2 | 3
+  expect mound.queen.size == scale.pairs and mound.garden.size == scale.pairs
+  for pocket, bead in puzzle.start.beads {
+    if bead is :fresh { expect sites[pocket].row == 0 }
+    expect (bead is :damp) == mound.queen.has(pocket)
+  }
+
   var position = puzzle.start
   for move in puzzle.answer {
     expect not puzzle.mound.is_won(position)
@@ -21,4 +30,10 @@ test "a seed always grows the same mound, and other seeds grow others" {
   seed = each(u64(0), 7, u64.max_value())
   expect grow(seed, :small) == grow(seed, :small)
   expect grow(seed, :small) != grow(1, :small)
+}
+
+// These are NOTES.md's numbers, written out so that a slip in `Scale` doesn't change them too.
+test "each size has the par, beads and plugs that a player is promised" {
+  expect Scale.all.map(scale => (scale.fewest_days, scale.most_days)) == [(2, 4), (4, 6), (4, 5)]
+  expect Scale.all.map(scale => (scale.pairs, scale.plugs)) == [(1, 1), (2, 2), (2, 3)]
 }

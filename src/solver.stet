@@ -16,6 +16,7 @@ pub fn solve(mound: Mound, start: Position, max_turns: Size? = none) -> List<Mov
   require mound.fits(start)
   claim if result is some(answer) { wins(mound, start, answer) }
   claim if result is some(answer) { needs_more_than(mound, start, answer.size - 1) }
+  claim if result is some(answer) and max_turns is some(limit) { answer.size <= limit }
   claim if result is none and max_turns is some(limit) { needs_more_than(mound, start, limit) }
   claim if result is none and max_turns is none {
     every moves: List<Move> { not wins(mound, start, moves) }
