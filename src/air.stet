@@ -22,12 +22,17 @@ pub fn Ring.fits(self, pocket_count: Int) -> Bool { @pockets.all(pocket => pocke
 
 // Whether the air passes straight from one of these pockets to the other.
 pub fn Ring.runs_between(self, a: Pocket, b: Pocket) -> Bool {
+  claim result == any at in 0..@pockets.size {
+    (from, to) = (@pockets[at], @pockets[ahead(at, 1, @pockets.size)])
+    (from == a and to == b) or (from == b and to == a)
+  }
+
   (some(i), some(j)) = (@pockets.find(a), @pockets.find(b)) else return false
   (i - j).abs() == 1 or (i - j).abs() == @pockets.size - 1
 }
 
 // The place on a ring of `size` pockets that's `distance` further on than `at`.
-spec fn ahead(at: Int, distance: Int, size: Int) -> Int {
+pub spec fn ahead(at: Int, distance: Int, size: Int) -> Int {
   if at + distance < size { at + distance } else { at + distance - size }
 }
 

@@ -18,17 +18,17 @@ pub fn dig(edit rng: Rng, rows: Int, shortcuts: Int) -> Tunnels? {
   }
 
   sites = shape.flat_map(row => row.filter(site => exits(links, site) > 0))
-  var tunnels = Tunnels { sites, passages: [], vents: [] }
+  var passages = List<Passage>(), vents = List<Passage>()
   for tunnel in between_forks(links) {
     vent_at = rng.below(tunnel.size)
     for at, (one, other) in tunnel {
       passage = Passage { one: pocket_at(sites, one), other: pocket_at(sites, other) }
-      if at == vent_at { tunnels.vents.push(passage) } else { tunnels.passages.push(passage) }
+      if at == vent_at { vents.push(passage) } else { passages.push(passage) }
     }
   }
 
-  tunnels.vents.sort_by(vent => (min(vent.one, vent.other), max(vent.one, vent.other)))
-  tunnels
+  vents.sort_by(vent => (min(vent.one, vent.other), max(vent.one, vent.other)))
+  Tunnels { sites, passages, vents }
 }
 
 // Returns each row's sites. The mound mostly spreads as it goes down, and draws in underground.

@@ -33,6 +33,7 @@ pub type Mound {
   loops: Map<List<Bool>, Ring>,       // the open loop for each way that the plugs may stand
 }
   claim every _, ring in @loops { ring.fits(@tunnels.sites.size) }
+  claim every is_plugged, ring in @loops { @tunnels.is_open_round(is_plugged, ring) }
   claim every pocket in @queen { pocket < @tunnels.sites.size }
   claim every pocket in @garden { pocket < @tunnels.sites.size }
 
@@ -139,6 +140,18 @@ pub spec fn played(mound: Mound, start: Position, moves: [Move]) -> Position? {
 
 pub spec fn wins(mound: Mound, start: Position, moves: [Move]) -> Bool {
   played(mound, start, moves) is some(end) and mound.fits(end) and mound.is_won(end)
+}
+
+// The loop that the air flows round, and that the pictures light, never crosses a plug.
+pub proof fn plugs_stop_the_air(mound: Mound, is_plugged: [Bool], vent: Vent) {
+  require vent < mound.tunnels.vents.size, is_plugged.get(vent) == true
+  claim if mound.open_loop(is_plugged) is some(ring) {
+    not ring.runs_between(mound.tunnels.vents[vent].one, mound.tunnels.vents[vent].other)
+  }
+
+  plugged = mound.tunnels.vents[vent]
+  prove not mound.tunnels.is_open(is_plugged, plugged.one, plugged.other)
+  prove not mound.tunnels.is_open(is_plugged, plugged.other, plugged.one)
 }
 
 // Whatever move was just made, waiting out the next phase puts every bead back where it was. So a

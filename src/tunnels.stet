@@ -15,7 +15,9 @@ pub data Passage { one: Pocket, other: Pocket }
 
 pub fn Passage.has(self, pocket: Pocket) -> Bool { @one == pocket or @other == pocket }
 
-pub fn Passage.joins(self, a: Pocket, b: Pocket) -> Bool { a != b and @has(a) and @has(b) }
+pub fn Passage.joins(self, a: Pocket, b: Pocket) -> Bool {
+  (@one == a and @other == b) or (@one == b and @other == a)
+}
 
 fn Passage.far_end(self, from: Pocket) -> Pocket {
   if @one == from { @other } else { @one }
@@ -26,22 +28,58 @@ pub data Tunnels {
   passages: List<Passage>,  // those that are always open
   vents: List<Passage>,     // those that can take a plug
 }
+  // A vent is the only direct way between its two pockets, so air can't slip past a plug.
+  where every i in 0..vents.size {
+    (every passage in passages { not passage.joins(vents[i].one, vents[i].other) })
+      and (every j in 0..i { not vents[j].joins(vents[i].one, vents[i].other) })
+  }
+
+// Whether air can pass straight from one pocket to the other, when these vents are plugged.
+pub spec fn Tunnels.is_open(self, is_plugged: [Bool], a: Pocket, b: Pocket) -> Bool {
+  (any passage in @passages { passage.joins(a, b) })
+    or (any vent in 0..@vents.size { is_plugged.get(vent) == false and @vents[vent].joins(a, b) })
+}
+
+// Whether air can go all the way round this ring, when these vents are plugged.
+pub spec fn Tunnels.is_open_round(self, is_plugged: [Bool], ring: Ring) -> Bool {
+  every at in 0..ring.pockets.size {
+    @is_open(is_plugged, ring.pockets[at], ring.pockets[air.ahead(at, 1, ring.pockets.size)])
+  }
+}
 
 // Returns the loop that's open when these vents are plugged, running clockwise. Returns none unless
 // there's exactly one loop, and air can reach every pocket.
 pub fn Tunnels.open_loop(self, is_plugged: [Bool]) -> Ring? {
   require is_plugged.size == @vents.size
+  claim if result is some(ring) { @is_open_round(is_plugged, ring) }
 
-  var open = copy @passages
-  for vent, passage in @vents {
-    if not is_plugged[vent] { open.push(passage) }
-  }
+  open = @open_passages(is_plugged)
 
   // Joining n pockets takes n - 1 passages, and each further passage closes one loop.
   if open.size != @sites.size or not reaches_all(open, @sites.size) { return none }
   var pockets = walk_round(without_dead_ends(open))
   if not @is_clockwise(pockets) { pockets.reverse() }
   Ring { pockets }
+}
+
+fn Tunnels.open_passages(self, is_plugged: [Bool]) -> List<Passage> {
+  require is_plugged.size == @vents.size
+  claim every a: Pocket, b: Pocket { are_joined(result, a, b) == @is_open(is_plugged, a, b) }
+
+  var open = copy @passages
+  for vent, passage in @vents {
+    invariant every p: Passage {
+      open.has(p) == (@passages.has(p) or any v in 0..vent { not is_plugged[v] and @vents[v] == p })
+    }
+
+    if not is_plugged[vent] { open.push(passage) }
+  }
+
+  open
+}
+
+spec fn are_joined(open: [Passage], a: Pocket, b: Pocket) -> Bool {
+  any passage in open { passage.joins(a, b) }
 }
 
 // The fewest steps from one pocket to another, if there were no plugs in the way.
@@ -71,6 +109,8 @@ fn reaches_all(open: [Passage], pocket_count: Int) -> Bool {
 fn is_dead_end(open: [Passage], pocket: Pocket) -> Bool { open.count(p => p.has(pocket)) == 1 }
 
 fn without_dead_ends(take open: List<Passage>) -> List<Passage> {
+  claim every passage in result { (old open).has(passage) }
+
   while open.find_where(p => is_dead_end(open, p.one) or is_dead_end(open, p.other)) is some(at) {
     _ = open.remove(at)
   }
@@ -80,12 +120,22 @@ fn without_dead_ends(take open: List<Passage>) -> List<Passage> {
 
 // Lists, in order, the pockets of passages that form a single loop.
 fn walk_round(take left: List<Passage>) -> List<Pocket> {
+  claim every at in 0..result.size {
+    are_joined(old left, result[at], result[air.ahead(at, 1, result.size)])
+  }
+
   var pockets = List<Pocket>(), here = left[0].one
   while left.find_where(passage => passage.has(here)) is some(at) {
+    invariant every passage in left { (old left).has(passage) }
+    invariant every i in 0..pockets.size {
+      are_joined(old left, pockets[i], pockets.get(i + 1) else here)
+    }
+
     pockets.push(here)
     here = left.remove(at).far_end(here)
   }
 
+  if not left.is_empty() or here != pockets[0] { panic("the passages aren't a single loop") }
   pockets
 }
 
