@@ -22,18 +22,25 @@ pub fn Ring.fits(self, pocket_count: Int) -> Bool { @pockets.all(pocket => pocke
 
 // Whether the air passes straight from one of these pockets to the other.
 pub fn Ring.runs_between(self, a: Pocket, b: Pocket) -> Bool {
-  claim result == any at in 0..@pockets.size {
-    (from, to) = (@pockets[at], @pockets[ahead(at, 1, @pockets.size)])
-    (from == a and to == b) or (from == b and to == a)
-  }
+  claim result == is_step(@pockets, a, b)
 
   (some(i), some(j)) = (@pockets.find(a), @pockets.find(b)) else return false
   (i - j).abs() == 1 or (i - j).abs() == @pockets.size - 1
 }
 
 // The place on a ring of `size` pockets that's `distance` further on than `at`.
-pub spec fn ahead(at: Int, distance: Int, size: Int) -> Int {
+spec fn ahead(at: Int, distance: Int, size: Int) -> Int {
   if at + distance < size { at + distance } else { at + distance - size }
+}
+
+// The pocket that follows the one at this place on a ring.
+pub spec fn next_on(ring: [Pocket], at: Int) -> Pocket { ring[ahead(at, 1, ring.size)] }
+
+// Whether one of these pockets follows the other on a ring.
+pub spec fn is_step(ring: [Pocket], a: Pocket, b: Pocket) -> Bool {
+  any at in 0..ring.size {
+    (ring[at] == a and next_on(ring, at) == b) or (ring[at] == b and next_on(ring, at) == a)
+  }
 }
 
 // The beads on the ring are `distance` pockets further on in `later` than in `earlier`, and all

@@ -34,6 +34,7 @@ pub type Mound {
 }
   claim every _, ring in @loops { ring.fits(@tunnels.sites.size) }
   claim every is_plugged, ring in @loops { @tunnels.is_open_round(is_plugged, ring) }
+  claim every is_plugged, ring in @loops { @tunnels.is_only_loop(is_plugged, ring) }
   claim every pocket in @queen { pocket < @tunnels.sites.size }
   claim every pocket in @garden { pocket < @tunnels.sites.size }
 

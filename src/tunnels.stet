@@ -1,6 +1,8 @@
 // The shape of a mound: where its pockets are, what joins them, and which loop the plugs leave
 // open.
-import ./air { Pocket, Ring }
+import ./air { Pocket, Ring, is_step, next_on }
+
+part proofs/tunnels
 
 // A point on a triangular grid. Rows count downward. Columns are half steps, so the neighbours in
 // a row are two columns apart, and those in the next row are one column to each side.
@@ -42,8 +44,17 @@ pub spec fn Tunnels.is_open(self, is_plugged: [Bool], a: Pocket, b: Pocket) -> B
 
 // Whether air can go all the way round this ring, when these vents are plugged.
 pub spec fn Tunnels.is_open_round(self, is_plugged: [Bool], ring: Ring) -> Bool {
-  every at in 0..ring.pockets.size {
-    @is_open(is_plugged, ring.pockets[at], ring.pockets[air.ahead(at, 1, ring.pockets.size)])
+  every at, pocket in ring.pockets { @is_open(is_plugged, pocket, next_on(ring.pockets, at)) }
+}
+
+// Whether every open loop keeps to this ring's steps, so that there's no other way round.
+pub spec fn Tunnels.is_only_loop(self, is_plugged: [Bool], ring: Ring) -> Bool {
+  every other: Ring {
+    if @is_open_round(is_plugged, other) {
+      every at, pocket in other.pockets {
+        is_step(ring.pockets, pocket, next_on(other.pockets, at))
+      }
+    }
   }
 }
 
@@ -52,6 +63,7 @@ pub spec fn Tunnels.is_open_round(self, is_plugged: [Bool], ring: Ring) -> Bool 
 pub fn Tunnels.open_loop(self, is_plugged: [Bool]) -> Ring? {
   require is_plugged.size == @vents.size
   claim if result is some(ring) { @is_open_round(is_plugged, ring) }
+  claim if result is some(ring) { @is_only_loop(is_plugged, ring) }
 
   open = @open_passages(is_plugged)
 
@@ -76,10 +88,6 @@ fn Tunnels.open_passages(self, is_plugged: [Bool]) -> List<Passage> {
   }
 
   open
-}
-
-spec fn are_joined(open: [Passage], a: Pocket, b: Pocket) -> Bool {
-  any passage in open { passage.joins(a, b) }
 }
 
 // The fewest steps from one pocket to another, if there were no plugs in the way.
@@ -110,8 +118,16 @@ fn is_dead_end(open: [Passage], pocket: Pocket) -> Bool { open.count(p => p.has(
 
 fn without_dead_ends(take open: List<Passage>) -> List<Passage> {
   claim every passage in result { (old open).has(passage) }
+  claim every ring: Ring {
+    if is_round(old open, ring.pockets) { is_round(result, ring.pockets) }
+  }
 
   while open.find_where(p => is_dead_end(open, p.one) or is_dead_end(open, p.other)) is some(at) {
+    invariant every ring: Ring {
+      if is_round(old open, ring.pockets) { is_round(open, ring.pockets) }
+    }
+
+    proof loops_outlast_a_dead_end(open, at)
     _ = open.remove(at)
   }
 
@@ -120,13 +136,17 @@ fn without_dead_ends(take open: List<Passage>) -> List<Passage> {
 
 // Lists, in order, the pockets of passages that form a single loop.
 fn walk_round(take left: List<Passage>) -> List<Pocket> {
-  claim every at in 0..result.size {
-    are_joined(old left, result[at], result[air.ahead(at, 1, result.size)])
-  }
+  claim is_round(old left, result)
+  claim every passage in old left { is_step(result, passage.one, passage.other) }
 
   var pockets = List<Pocket>(), here = left[0].one
   while left.find_where(passage => passage.has(here)) is some(at) {
     invariant every passage in left { (old left).has(passage) }
+    invariant every passage in old left {
+      left.has(passage)
+        or any i in 0..pockets.size { passage.joins(pockets[i], pockets.get(i + 1) else here) }
+    }
+
     invariant every i in 0..pockets.size {
       are_joined(old left, pockets[i], pockets.get(i + 1) else here)
     }
