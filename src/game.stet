@@ -33,10 +33,19 @@ pub type Mound {
   loops: Map<List<Bool>, Ring>,       // the open loop for each way that the plugs may stand
 }
   claim every _, ring in @loops { ring.fits(@tunnels.sites.size) }
-  claim every is_plugged, ring in @loops { @tunnels.is_open_round(is_plugged, ring) }
-  claim every is_plugged, ring in @loops { @tunnels.is_only_loop(is_plugged, ring) }
   claim every pocket in @queen { pocket < @tunnels.sites.size }
   claim every pocket in @garden { pocket < @tunnels.sites.size }
+
+  // Each stored loop runs along open tunnels, and is the only one that does.
+  claim every is_plugged, ring in @loops { @tunnels.is_open_round(is_plugged, ring) }
+  claim every is_plugged, ring in @loops { @tunnels.is_only_loop(is_plugged, ring) }
+
+  // No loop that the tunnels have is left out of the store.
+  claim every is_plugged: List<Bool> {
+    if is_plugged.size == @tunnels.vents.size and @tunnels.open_loop(is_plugged) returns found {
+      @loops.get(is_plugged) == found
+    }
+  }
 
 // Finds every loop in advance, since the solver asks for millions of them.
 pub fn Mound.new(tunnels: Tunnels, breath: Breath, queen: [Pocket], garden: [Pocket]) -> Mound {
@@ -44,14 +53,39 @@ pub fn Mound.new(tunnels: Tunnels, breath: Breath, queen: [Pocket], garden: [Poc
   require garden.all(pocket => pocket < tunnels.sites.size)
 
   var loops = Map<List<Bool>, Ring>()
-  for bits in 0..1 << tunnels.vents.size {
-    is_plugged = List.filled_by(tunnels.vents.size, vent => (bits >> vent) % 2 == 1)
+  ways = ways_to_plug(tunnels.vents.size)
+  for at, is_plugged in ways {
+    invariant every known, _ in loops { ways[..at].has(known) }
+    invariant every done in ways[..at] { loops.get(done) == tunnels.open_loop(done) }
+
     ring = tunnels.open_loop(is_plugged) else continue
     if not ring.fits(tunnels.sites.size) { panic("a loop leaves the mound") }
     loops[is_plugged] = ring
   }
 
   Mound { tunnels, breath, queen, garden, loops }
+}
+
+// A seed chooses its mound's plugs by their place in this list, so the order has to stay.
+fn ways_to_plug(vent_count: Size) -> List<List<Bool>> {
+  claim every way in result { way.size == vent_count }
+  claim every way: List<Bool> {
+    if way.size == vent_count { result.has(way) }
+  }
+
+  if vent_count == 0 { return [[]] }
+  fewer = ways_to_plug(vent_count - 1)
+  all = fewer.map(way => way + [false]) + fewer.map(way => way + [true])
+  prove every way: List<Bool> {
+    if way.size == vent_count { all.has(way) }
+  } by {
+    if way.size == vent_count {
+      prove fewer.has(way[..vent_count - 1])
+      prove way == way[..vent_count - 1] + [way[vent_count - 1]]
+    }
+  }
+
+  all
 }
 
 pub fn Mound.open_loop(self, is_plugged: [Bool]) -> read Ring? { @loops.get(is_plugged) }
