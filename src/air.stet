@@ -166,3 +166,28 @@ pub proof fn flows_cancel<T: Exact>(
     prove ahead(ahead(at, size - breath, size), breath, size) == at
   }
 }
+
+// Two chains that flow round the same ring stay in step: what's side by side afterward was side by
+// side before.
+pub proof fn flows_keep_step<T: Exact, U: Exact>(
+  ring: Ring,
+  phase: Phase,
+  breath: Breath,
+  a: [T],
+  a_after: [T],
+  b: [U],
+  b_after: [U],
+  pocket: Int,
+) {
+  require ring.fits(a.size), b.size == a.size, 0 <= pocket < a.size
+  require has_flowed(ring, phase, breath, a, a_after), has_flowed(ring, phase, breath, b, b_after)
+  claim any from in 0..a.size {
+    identical(a_after[pocket], a[from]) and identical(b_after[pocket], b[from])
+  }
+
+  size = ring.pockets.size
+  at = ring.pockets.find(pocket) else return
+  prove ahead(ahead(at, size - breath, size), breath, size) == at
+  from = ring.pockets[ahead(at, if phase is :day { size - breath } else { breath }, size)]
+  prove identical(a_after[pocket], a[from]) and identical(b_after[pocket], b[from])
+}

@@ -20,8 +20,42 @@ pub type Story {
   pub readonly start: Snapshot,
   pub readonly turns: List<Turn>,
 }
+  claim every pocket, bead in @start.beads { bead.home == pocket }
+  claim is_faithful(@mound, @start, @start)
+  claim every turn in @turns { is_faithful(@mound, @start, turn.after) }
+  claim every at, turn in @turns {
+    follows(@mound, if at == 0 { @start } else { @turns[at - 1].after }, turn)
+  }
+
+// What's drawn is what the rules judge. Each of the start's beads is in one pocket, where the
+// position has air of its colour, and the ring is the loop that the plugs leave open.
+pub spec fn is_faithful(mound: Mound, start: Snapshot, now: Snapshot) -> Bool {
+  mound.fits(now.position)
+    and mound.open_loop(now.position.is_plugged) == now.ring
+    and now.beads.size == now.position.beads.size
+    and is_permutation(now.beads, start.beads)
+    and (every pocket, bead in now.beads {
+      start.position.beads.get(bead.home) == now.position.beads[pocket]
+    })
+}
+
+// The turn is the one that the rules make of its move. The named beads flow too, so that two of one
+// colour can't change places.
+pub spec fn follows(mound: Mound, before: Snapshot, turn: Turn) -> Bool {
+  mound.fits(before.position)
+    and mound.turn(before.position, turn.move) returns position
+    and position == turn.after.position
+    and turn.phase == before.position.phase
+    and turn.after.ring.fits(before.beads.size)
+    and before.beads.size == turn.after.beads.size
+    and air.has_flowed(turn.after.ring, turn.phase, mound.breath, before.beads, turn.after.beads)
+}
 
 pub fn Story.new(mound: Mound, position: Position) -> Story {
+  require mound.fits(position)
+  claim identical(result.mound, mound) and result.start.position == position
+  claim result.turns.is_empty()
+
   beads = List.filled_by(position.beads.size, home => Bead { home })
   Story { mound, start: Snapshot { position, beads, ring: ring_of(mound, position) }, turns: [] }
 }
@@ -41,11 +75,28 @@ pub fn Story.is_won(self) -> Bool { @mound.is_won(@latest().position) }
 
 // Fails with the rules' refusal, and then changes nothing.
 pub fn Story.play(edit self, move: Move) {
+  claim succeeds == (@mound.turn((old self).latest().position, move) returns _)
+  claim if fails { identical(self, old self) }
+  claim identical(@mound, old @mound) and @start == old @start
+  claim if succeeds {
+    @turns.last() is some(turn) and turn.move == move and @turns == old @turns + [turn]
+  }
+
   phase = @latest().position.phase
   position = @mound.turn(@latest().position, move)
   ring = ring_of(@mound, position)
   var beads = copy @latest().beads
   ring.flow(edit beads, phase, @mound.breath)
+  prove every pocket, bead in beads {
+    @start.position.beads.get(bead.home) == position.beads[pocket]
+  } by {
+    before = @latest()
+    air.flows_keep_step(
+      ring, phase, @mound.breath, before.beads, beads, before.position.beads, position.beads,
+      pocket,
+    )
+  }
+
   @turns.push(Turn {
     day: @turns.size / 2 + 1,
     phase,
