@@ -3,6 +3,8 @@
 import ./air { Breath, Phase, Pocket, Ring }
 import ./tunnels { Tunnels }
 
+part proofs/game
+
 pub type Air = fresh | damp | stale
 
 // A mound's vents are numbered from 0.
@@ -175,6 +177,31 @@ pub spec fn played(mound: Mound, start: Position, moves: [Move]) -> Position? {
 
 pub spec fn wins(mound: Mound, start: Position, moves: [Move]) -> Bool {
   played(mound, start, moves) is some(end) and mound.fits(end) and mound.is_won(end)
+}
+
+// A list of moves with no limit on its length, as taking moves back makes a game longer.
+pub spec data Game { moves: List<Move> }
+
+pub spec fn can_be_won(mound: Mound, position: Position) -> Bool {
+  any game: Game { wins(mound, position, game.moves) }
+}
+
+// No move can spoil a game, since three more turns take it back.
+pub proof fn no_turn_spoils_a_game(mound: Mound, before: Position, move: Move) {
+  require mound.fits(before), mound.open_loop(before.is_plugged) is not none
+  require can_be_won(mound, before)
+  claim if mound.turn(before, move) returns after { can_be_won(mound, after) }
+
+  if mound.turn(before, move) returns after {
+    back = [Move.wait, opposite(move), :wait]
+    three_turns_take_one_back(mound, before, move, after)
+    prove every game: Game {
+      if wins(mound, before, game.moves) { can_be_won(mound, after) }
+    } by {
+      games_join_up(mound, after, back, before, game.moves)
+      a_win_is_a_way(mound, after, back + game.moves)
+    }
+  }
 }
 
 // The loop that the air flows round, and that the pictures light, never crosses a plug.

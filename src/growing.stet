@@ -16,6 +16,7 @@ pub table Scale | rows: Int | plugs: Int | pairs: Int | fewest_days: Int | most_
 // There's no way to make a puzzle that can't be won.
 pub type Puzzle { pub readonly mound: Mound, pub readonly start: Position, answer: List<Move> }
   claim is_shortest_win(@mound, @start, @answer)
+  claim game.can_be_won(@mound, @start)
 
 pub spec fn is_shortest_win(mound: Mound, start: Position, moves: [Move]) -> Bool {
   game.wins(mound, start, moves) and solver.needs_more_than(mound, start, moves.size - 1)
@@ -25,10 +26,15 @@ pub fn Puzzle.par_days(self) -> Int { @answer.size / 2 }
 
 // A shortest win from a position that the player has come to.
 pub fn Puzzle.answer_from(self, position: Position) -> List<Move> {
+  proved require game.can_be_won(@mound, position)
   claim is_shortest_win(@mound, position, result)
 
   if position == @start { return @answer }
-  solver.solve(@mound, position) else panic("any turn can be taken back, and the start can be won")
+  answer = solver.solve(@mound, position)
+
+  // This is what rules out the panic below.
+  prove answer is not none
+  answer else panic("the solver finds a win if there is one")
 }
 
 // Tries one mound after another, until the solver finds one that's neither trivial nor tedious.
@@ -41,6 +47,7 @@ pub fn grow(seed: u64, scale: Scale) -> Puzzle {
     mound = furnish(edit rng, tunnels, scale) else continue
     start = first_dawn(edit rng, mound)
     answer = solver.solve(mound, start, max_turns: 2 * scale.most_days) else continue
+    proof game.a_win_is_a_way(mound, start, answer)
     puzzle = Puzzle { mound, start, answer }
     if puzzle.par_days() >= scale.fewest_days { return puzzle }
   }

@@ -1,3 +1,5 @@
+import ./samples { aimless_game }
+
 test "a grown mound has its scale's beads and plugs, and is won at par" {
   set_time_limit(120s)
   (scale, seeds) = each((Scale.small, 40), (Scale.medium, 6), (Scale.large, 1))
@@ -36,4 +38,20 @@ test "a seed always grows the same mound, and other seeds grow others" {
 test "each size has the par, beads and plugs that a player is promised" {
   expect Scale.all.map(scale => (scale.fewest_days, scale.most_days)) == [(2, 4), (4, 6), (4, 5)]
   expect Scale.all.map(scale => (scale.pairs, scale.plugs)) == [(1, 1), (2, 2), (2, 3)]
+}
+
+test "a grown mound can still be won after any moves, at dawn or at dusk" {
+  set_time_limit(120s)
+  (scale, seeds) = each((Scale.small, 20), (Scale.medium, 3))
+  seed = u64(each(0..seeds))
+  puzzle = grow(seed, scale)
+  for turns in [1, 2, 7, 12] {
+    var tale = aimless_game(puzzle, seed, turns)
+    answer = puzzle.answer_from(tale.latest().position)
+    for move in answer { tale.play(move) }
+    expect tale.is_won()
+
+    // At worst, each move is taken back in three turns, and then the start is solved.
+    expect answer.size <= 3 * turns + puzzle.answer.size
+  }
 }

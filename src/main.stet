@@ -41,7 +41,16 @@ fn read_moves(words: [Text]) -> List<Move> {
 }
 
 fn play_all(edit tale: Story, moves: [Move]) {
-  for move in moves {
+  claim identical(tale.mound, old tale.mound) and tale.start == old tale.start
+  claim if succeeds {
+    game.played(tale.mound, (old tale).latest().position, moves) == tale.latest().position
+  }
+
+  for at, move in moves {
+    invariant identical(tale.mound, old tale.mound) and tale.start == old tale.start
+    invariant game.played(tale.mound, (old tale).latest().position, moves[..at])
+      == tale.latest().position
+
     tale.play(move) catch refusal {
       message = "move {tale.turns.size + 1}, {write_move(move)}, is refused: {refusal.reason}"
       fail Stop { exit_code: 1, message }
@@ -59,6 +68,9 @@ fn bead_to_trace(tale: Story, name: Str?) -> Bead {
 }
 
 fn tell(options: Options) -> Telling {
+  // Whatever the player did first, the story that `solve` tells ends in a win.
+  claim if succeeds and options.command is :solve(_, _) { result.tale.is_won() }
+
   (seed, moves) = match options.command {
     :grow(seed) => (seed, List<Move>())
     :play(seed, words) | :solve(seed, words) => (seed, read_moves(words))

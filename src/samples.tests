@@ -1,5 +1,8 @@
-// A hand-made mound that several modules' tests share.
+// A hand-made mound, and aimless games on grown ones, which several modules' tests share.
+import random
 import ./game { Air, Mound, Position }
+import ./growing { Puzzle }
+import ./story { Story }
 import ./tunnels { Passage, Site, Tunnels }
 
 //       0 - a - 1
@@ -39,4 +42,16 @@ table air_of(letter: u8) -> Air {
   'F'  => :fresh
   'D'  => :damp
   else => :stale
+}
+
+// Plays this many turns at random. Most of them carry a plug.
+pub fn aimless_game(puzzle: Puzzle, seed: u64, turns: Int) -> Story {
+  var tale = Story(puzzle.mound, puzzle.start), rng = random.new(seed)
+  vent_count = puzzle.mound.tunnels.vents.size
+  while tale.turns.size < turns {
+    (from, to) = (rng.below(vent_count), rng.below(vent_count))
+    tale.play(if rng.chance(0.05) { :wait } else { :carry(from, to) }) catch _ {}
+  }
+
+  tale
 }

@@ -1,5 +1,5 @@
 // Finds a shortest win, by a breadth-first search over the positions that `Mound.turn` leads to.
-import ./game { Mound, Move, Position, played, wins }
+import ./game { Game, Mound, Move, Position, can_be_won, played, wins }
 
 part proofs/solver
 
@@ -18,9 +18,7 @@ pub fn solve(mound: Mound, start: Position, max_turns: Size? = none) -> List<Mov
   claim if result is some(answer) { needs_more_than(mound, start, answer.size - 1) }
   claim if result is some(answer) and max_turns is some(limit) { answer.size <= limit }
   claim if result is none and max_turns is some(limit) { needs_more_than(mound, start, limit) }
-  claim if result is none and max_turns is none {
-    every moves: List<Move> { not wins(mound, start, moves) }
-  }
+  claim if result is none and max_turns is none { not can_be_won(mound, start) }
 
   if mound.is_won(start) { return [] }
   var found = Found(), next: Size = 0
@@ -52,8 +50,8 @@ pub fn solve(mound: Mound, start: Position, max_turns: Size? = none) -> List<Mov
     next += 1
   }
 
-  prove every moves: List<Move> { not wins(mound, start, moves) } by {
-    no_win_is_nearer(mound, start, found, next, moves.size)
+  prove every game: Game { not wins(mound, start, game.moves) } by {
+    short_games_are_found(mound, start, found, next, game.moves)
   }
 
   none

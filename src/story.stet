@@ -1,6 +1,6 @@
 // A game as it was played, with each bead followed by name.
 import ./air { Phase, Pocket, Ring }
-import ./game { Air, Mound, Move, Position }
+import ./game { Air, Mound, Move, Position, can_be_won }
 
 // A bead is known by the pocket that it started in.
 pub data Bead { home: Pocket }
@@ -25,6 +25,11 @@ pub type Story {
   claim every turn in @turns { is_faithful(@mound, @start, turn.after) }
   claim every at, turn in @turns {
     follows(@mound, if at == 0 { @start } else { @turns[at - 1].after }, turn)
+  }
+
+  // A player is never stuck.
+  claim if can_be_won(@mound, @start.position) {
+    every turn in @turns { can_be_won(@mound, turn.after.position) }
   }
 
 // What's drawn is what the rules judge. Each of the start's beads is in one pocket, where the
@@ -95,6 +100,10 @@ pub fn Story.play(edit self, move: Move) {
       ring, phase, @mound.breath, before.beads, beads, before.position.beads, position.beads,
       pocket,
     )
+  }
+
+  prove if can_be_won(@mound, @start.position) { can_be_won(@mound, position) } by {
+    game.no_turn_spoils_a_game(@mound, @latest().position, move)
   }
 
   @turns.push(Turn {
