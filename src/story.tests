@@ -1,4 +1,6 @@
-import ./samples { dawn, wheel, wheel_mound }
+import ./growing { Scale }
+import ./plain
+import ./samples { aimless_game, dawn, wheel, wheel_mound }
 
 fn two_days() -> Story {
   var story = Story(wheel_mound(), dawn("FooFoDo", "ef"))
@@ -72,4 +74,41 @@ test "any carry can be taken back in three turns" (
   story.play(:carry(from, to)) catch _ { return }
   for move in [Move.wait, :carry(to, from), :wait] { story.play(move) }
   expect story.latest() == before
+}
+
+// The fewest steps between two pockets, found by shortening guesses until none can be.
+fn plain_distance(mound: Mound, from: Pocket, to: Pocket) -> Int {
+  count = mound.tunnels.sites.size
+  var steps = List.filled_by(count, pocket => if pocket == from { 0 } else { count })
+  for _ in 0..count {
+    for passage in mound.tunnels.passages + mound.tunnels.vents {
+      steps[passage.one] = min(steps[passage.one], steps[passage.other] + 1)
+      steps[passage.other] = min(steps[passage.other], steps[passage.one] + 1)
+    }
+  }
+
+  steps[to]
+}
+
+test "on grown mounds, each bead's legs and detour are those of a plain replay" {
+  (scale, seeds) = each((Scale.small, 10), (Scale.medium, 3))
+  seed = u64(each(0..seeds))
+  puzzle = growing.grow(seed, scale)
+  for turns in [0, 3, 10] {
+    story = aimless_game(puzzle, seed, turns)
+    var wasted = Map<Bead, Int>()
+    for bead in story.named_beads() {
+      name = story.name_of(bead) else panic("a named bead has a name")
+      legs = plain.legs(story, name)
+      expect List.filled_by(turns, turn => story.leg(bead, turn)) == legs
+
+      end = plain.scenes(story)[turns].pocket_of(name)
+      (steps, needed) = (legs.sum(leg => leg.size - 1), plain_distance(story.mound, bead.home, end))
+      expect story.detour(bead) == Detour { steps, needed }
+      wasted[bead] = steps - needed
+    }
+
+    expect wasted.size == 2 * scale.pairs
+    expect wasted.get(story.wanderer()) == wasted.values().max()
+  }
 }
