@@ -28,7 +28,7 @@ pub fn scenes(tale: Story) -> List<Scene> {
     }
 
     ring = loop_of(tale, is_plugged)
-    way = draught(ring, index)
+    way = in_flow_order(ring, index)
     for at, pocket in way {
       names[way[(at + tale.mound.breath) % way.size]] = all[index].names[pocket]
     }
@@ -44,7 +44,7 @@ fn loop_of(tale: Story, is_plugged: [Bool]) -> List<Pocket> {
 }
 
 // A loop in the order that the air goes round it, in the turn with this index.
-pub fn draught(ring: [Pocket], index: Int) -> List<Pocket> {
+pub fn in_flow_order(ring: [Pocket], index: Int) -> List<Pocket> {
   if index % 2 == 0 { copy ring } else { ring.reversed() }
 }
 
@@ -56,7 +56,7 @@ pub fn Scene.pocket_of(self, name: Str) -> Pocket {
 pub fn legs(tale: Story, name: Str) -> List<List<Pocket>> {
   all = scenes(tale)
   List.filled_by(tale.turns.size, index => {
-    way = draught(all[index + 1].ring, index)
+    way = in_flow_order(all[index + 1].ring, index)
     from = all[index].pocket_of(name)
     at = way.find(from) else return [from].list()
     List.filled_by(tale.mound.breath + 1, step => way[(at + step) % way.size])

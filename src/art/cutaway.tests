@@ -1,0 +1,101 @@
+import ../plain { in_flow_order }
+import ./reading { Board, Element, Picture, each_board }
+
+const orange = "#f08a24"
+const pink = "#ff4fa3"
+
+table paint(initial: u8) -> Str {
+  'F'  => "#8fe6ff"
+  'D'  => "#86cf45"
+  else => "#b3a398"
+}
+
+// A turn's panel shows the beads before they flow, and the last two panels both show the end.
+test "every panel has each bead's colour and name in the right pocket, and rings the traced one" {
+  board = each_board()
+  (turns, traced) = (board.telling.tale.turns.size, board.telling.traced_name())
+  expect board.panels.size == if turns == 0 { 1 } else { turns + 2 }
+  for index, panel in board.panels {
+    scene = board.scenes[min(index, turns)]
+    for pocket, name in scene.names {
+      here = board.plan.pockets[pocket]
+
+      // The detour's panel draws the traced bead again, over the dimmed picture.
+      copies = if index > turns and name == traced { 2 } else { 1 }
+      drawn = panel.figures("bead").filter(bead => bead.place() == here.text())
+      expect drawn.map(bead => bead.attribute("fill")) == List.filled(copies, "{paint(name[0])}")
+      names = panel.words_at(here).filter(word => word.to_int() is none)
+      expect names == List.filled(if name == "o" { 0 } else { copies }, name)
+      expect panel.discs_of(pink).has(here.text()) == (name == traced)
+    }
+  }
+}
+
+// The arrows that lie on top of the line of this colour.
+fn arrows_on(panel: Picture, colour: Str) -> List<Element> {
+  line = panel.elements.find_where(element => element.attribute("stroke") == colour) else return []
+  panel.elements[line + 1..]
+    .chunks_by(it => it.attribute("href"))[0]
+    .filter(it => it.attribute("href") == "#arrow")
+}
+
+fn expect_arrows(board: Board, arrows: [Element], steps: [(Size, Size)]) {
+  expect arrows.size == steps.size
+  for (from, to) in steps {
+    expect arrows.any(arrow => {
+      arrow.point().distance(board.halfway(from, to)) < 0.2
+        and arrow.heads(board.plan.pockets[from], board.plan.pockets[to])
+    })
+  }
+}
+
+fn steps_along(way: [Size]) -> List<(Size, Size)> {
+  List.filled_by(way.size - 1, at => (way[at], way[at + 1]))
+}
+
+test "the loop that's lit is the one the move leaves open, and its arrows go the air's way" {
+  board = each_board()
+  (turns, vents) = (board.telling.tale.turns.size, board.telling.tale.mound.tunnels.vents)
+  for index, panel in board.panels[..turns + 1] {
+    ring = in_flow_order(board.scenes[min(index + 1, turns)].ring, index)
+
+    // The line may start anywhere on the loop, and be drawn in either direction.
+    [lit] = panel.lines_of(orange) else panic("one loop is lit")
+    rounds = List.filled_by(ring.size, first => (copy ring[first..]) + ring[..first + 1])
+    expect rounds.any(round => lit == board.path(round) or lit == board.path(round.reversed()))
+
+    // A vent has its letter in place of an arrow.
+    steps = steps_along(ring + [ring[0]]).filter(((a, b)) => not vents.any(it => it.joins(a, b)))
+    expect_arrows(board, arrows_on(panel, orange), steps)
+  }
+}
+
+test "the pink thread is the traced bead's next steps" {
+  board = each_board()
+  for index, leg in plain.legs(board.telling.tale, board.telling.traced_name()) {
+    panel = board.panels[index]
+    expect_arrows(board, arrows_on(panel, pink), steps_along(leg))
+    if leg.size == 1 {
+      expect panel.lines_of(pink) == [] and panel.places_of("hoop") == []
+    } else {
+      expect panel.lines_of(pink) == [board.path(leg)]
+      expect panel.places_of("hoop") == [board.plan.pockets[leg[leg.size - 1]].text()]
+    }
+  }
+}
+
+test "each vent has its letter, and the plugs that aren't being carried are in place" {
+  board = each_board()
+  (tale, turns) = (board.telling.tale, board.telling.tale.turns.size)
+  for index, panel in board.panels {
+    (before, after) = (board.scenes[min(index, turns)], board.scenes[min(index + 1, turns)])
+    expect panel.figures("plug").size == board.telling.scale.plugs
+    for vent, passage in tale.mound.tunnels.vents {
+      middle = board.halfway(passage.one, passage.other)
+      expect panel.words_at(middle).filter(word => word.to_int() is none)
+        == ["abcdef"[vent..vent + 1]]
+      has_plug = panel.figures("plug").any(plug => plug.point().distance(middle) < 0.2)
+      expect has_plug == (before.is_plugged[vent] and after.is_plugged[vent])
+    }
+  }
+}

@@ -1,0 +1,117 @@
+// Reads a storyboard back from its SVG, so that tests see what a player would.
+import random
+import ../growing { Scale }
+import ../plain { Scene }
+import ../report { Telling }
+import ../samples { aimless_game }
+import ./clay { Point }
+import ./model { Plan }
+import ./storyboard
+
+// An element's opening tag, with any text that follows it.
+pub data Element { source: Text }
+
+pub data Picture { elements: List<Element> }
+
+// A storyboard, and what it should show.
+pub data Board {
+  telling: Telling,
+  scenes: List<Scene>,
+  plan: Plan,
+  heading: Picture,  // all that comes before the panels, which includes the mound's model
+  panels: List<Picture>,
+}
+
+// An aimless game of this many turns. If `is_finished`, the solver then wins it.
+pub fn board(seed: u64, scale: Scale, turns: Int, is_finished: Bool) -> Board {
+  puzzle = growing.grow(seed, scale)
+  var tale = aimless_game(puzzle, seed, turns), rng = random.new(seed)
+  if is_finished {
+    for move in puzzle.answer_from(tale.latest().position) { tale.play(move) }
+  }
+
+  named = tale.named_beads()
+  traced = named[Int(seed) % named.size]
+  telling = Telling { seed, scale, par_days: puzzle.par_days(), tale, traced }
+  pictures = storyboard.draw(telling).split_text(`<g class="panel"`).map(picture_of)
+  Board {
+    telling,
+    scenes: plain.scenes(tale),
+    plan: Plan(edit rng, tale.mound),
+    heading: pictures[0],
+    panels: pictures[1..],
+  }
+}
+
+// Games that end at the first dawn, at a dusk, at a later dawn and in a win.
+pub fn each_board() -> Board {
+  (seed, scale) = each((u64(each(0..4)), Scale.small), (u64(each(0..4)), Scale.medium))
+  (turns, is_finished) = each((0, false), (5, false), (6, false), (2, true))
+  board(seed, scale, turns, is_finished)
+}
+
+fn picture_of(svg: Str) -> Picture {
+  Picture { elements: svg.split('<').map(source => Element { source }) }
+}
+
+fn Element.between(self, opening: Str, closing: Str) -> Text {
+  (_, some(rest)) = @source.cut_text(opening) else return ""
+  "{rest.cut_text(closing).0}"
+}
+
+pub fn Element.attribute(self, name: Str) -> Text { @between(" {name}='", "'") }
+
+// Written as `Point.text` writes it.
+pub fn Element.place(self) -> Text { @between("translate(", ")") }
+
+pub fn Element.point(self) -> Point {
+  numbers = @place().words().filter_map(word => word.to_float())
+  Point { x: numbers[0], y: numbers[1] }
+}
+
+pub fn Element.words(self) -> Text { @between(">", "<").replace("&#39;", "'") }
+
+// Whether a figure that's modelled facing right has been turned to face this way.
+pub fn Element.heads(self, from: Point, to: Point) -> Bool {
+  angle = (@between("rotate(", ")").to_float() else panic("it isn't turned")).to_radians()
+  (to.x - from.x) * angle.cos() + (to.y - from.y) * angle.sin() > 0.999 * from.distance(to)
+}
+
+pub fn Picture.figures(self, name: Str) -> List<Element> {
+  @elements.filter(element => element.attribute("href") == "#{name}")
+}
+
+pub fn Picture.places_of(self, name: Str) -> List<Text> {
+  @figures(name).map(figure => figure.place())
+}
+
+// The paths that are drawn in this colour.
+pub fn Picture.lines_of(self, colour: Str) -> List<Text> {
+  @elements.filter(element => element.attribute("stroke") == colour).map(it => it.attribute("d"))
+}
+
+// Where the discs of this colour are.
+pub fn Picture.discs_of(self, colour: Str) -> List<Text> {
+  @elements
+    .filter(element => element.source.starts_with("circle") and element.attribute("fill") == colour)
+    .map(disc => disc.place())
+}
+
+pub fn Picture.labels(self) -> List<Element> {
+  @elements.filter(element => element.source.starts_with("text "))
+}
+
+// The labels that are on top of this point.
+pub fn Picture.words_at(self, point: Point) -> List<Text> {
+  @labels().filter(label => label.point().distance(point) < 1.5).map(label => label.words())
+}
+
+// Path data for straight lines through these pockets.
+pub fn Board.path(self, pockets: [Size]) -> Text {
+  "M" + pockets.map(pocket => @plan.pockets[pocket].text()).join("L")
+}
+
+pub fn Board.halfway(self, a: Size, b: Size) -> Point {
+  (from, to) = (@plan.pockets[a], @plan.pockets[b])
+  Point { x: (from.x + to.x) / 2.0, y: (from.y + to.y) / 2.0 }
+}
