@@ -1,6 +1,8 @@
 import ../game { Air, Move }
 import ../growing { Scale }
+import ../plain
 import ../story { Story }
+import ./reading { each_board }
 
 // Plays the solver's answer after these moves.
 fn solved(seed: u64, scale: Scale, first: [Move]) -> Telling {
@@ -75,6 +77,94 @@ test "the traced bead's legs are marked turn by turn, and then all together" {
   expect figure_at(detour, "hoop", plan.pockets[traced.home]) is not none
   expect detour.count("'#dart'") == moved
   expect detour.contains(telling.detour())
+}
+
+test "each panel's title, caption and sky say what happened in it" {
+  board = each_board()
+  (telling, turns) = (board.telling, board.telling.tale.turns)
+  captions = board.panels.map(panel => panel.labels().last_items(2).map(label => label.words()))
+  for index, turn in turns {
+    is_day = index % 2 == 0
+    deed = match turn.move {
+      :wait => "the termites rest"
+      :carry(from, to) =>
+        "a plug is lugged from {"abcdef"[from..from + 1]} to {"abcdef"[to..to + 1]}"
+    }
+
+    expect captions[index] == ["{if is_day { "Day" } else { "Night" }} {index / 2 + 1}", deed]
+    expect board.panels[index].figures("sun").size == Int(is_day)
+    expect board.panels[index].figures("moon").size == Int(not is_day)
+    expect board.panels[index].figures("sleeper").is_empty() == (turn.move is not :wait)
+  }
+
+  (mound, names) = (telling.tale.mound, board.scenes[turns.size].names)
+  is_dawn = turns.size % 2 == 0
+  is_won = is_dawn
+    and mound.queen.all(pocket => names[pocket].starts_with("F"))
+    and mound.garden.all(pocket => names[pocket].starts_with("D"))
+  title = if turns.is_empty() { "The first dawn" } else if is_won { "Won!" } else { "So far" }
+  expect captions[turns.size] == [title, telling.verdict()]
+  expect telling.verdict().starts_with("The queen breathes easy") == is_won
+
+  ending = board.panels[turns.size]
+  expect ending.figures("heart").is_empty() == not is_won
+  expect ending.figures("star").is_empty() == is_dawn
+  if not turns.is_empty() {
+    expect captions[turns.size + 1] == ["{telling.traced_name()}'s detour", telling.detour()]
+  }
+}
+
+test "the panels are in reading order, with none on top of another" {
+  corners = each_board().panels.map(panel => panel.elements[0].point())
+  for at in 1..corners.size {
+    (before, after) = (corners[at - 1], corners[at])
+    expect (after.y == before.y and after.x >= before.x + 560.0)
+      or (after.y >= before.y + 712.0 and after.x == corners[0].x)
+  }
+}
+
+test "the termites' footprints lead from the vent that loses its plug to the one that gets it" {
+  board = each_board()
+  vents = board.telling.tale.mound.tunnels.vents
+  for index, turn in board.telling.tale.turns {
+    trails = board.panels[index].lines_of("#c4231a")
+    expect trails.size == Int(turn.move is not :wait)
+    :carry(from, to) = turn.move else continue
+    expect trails[0].starts_with("M{board.plan.middle(vents[from]).text()}C")
+    expect trails[0].ends_with(" {board.plan.middle(vents[to]).text()}")
+  }
+}
+
+test "the detour has an arrow for each leg, gold by day and blue by night, with its day's number" {
+  board = each_board()
+  (tale, pockets) = (board.telling.tale, board.plan.pockets)
+  if tale.turns.is_empty() { return }
+  panel = board.panels[tale.turns.size + 1]
+  var darts = panel.figures("dart").reversed()
+  var pins = panel.labels().filter(label => label.words().to_int() is not none).reversed()
+  for index, leg in plain.legs(tale, board.telling.traced_name()) {
+    if leg.size == 1 { continue }
+    (some(dart), some(pin)) = (darts.pop(), pins.pop()) else panic("a leg wasn't drawn")
+    expect dart.attribute("fill") == if index % 2 == 0 { "#ffe14d" } else { "#6f7dff" }
+    expect pin.words() == "{index / 2 + 1}"
+
+    // An arrow ends 18 short of its pocket, and in the widest lane it's 56 to one side.
+    expect dart.point().distance(pockets[leg[leg.size - 1]]) < 59.0
+  }
+
+  expect darts.is_empty() and pins.is_empty()
+}
+
+test "the model has the mound's own tunnels and rooms" {
+  board = each_board()
+  (mound, pockets) = (board.telling.tale.mound, board.plan.pockets)
+  passages = mound.tunnels.passages + mound.tunnels.vents
+  expect board.heading.lines_of("#63361e").sorted()
+    == passages.map(it => board.path([it.one, it.other])).sorted()
+  expect board.heading.discs_of("#b565bd") == mound.queen.map(pocket => pockets[pocket].text())
+  expect board.heading.discs_of("#63b04f") == mound.garden.map(pocket => pockets[pocket].text())
+  expect board.panels.all(panel => panel.figures("model").size == 1)
+  expect board.heading.labels().any(label => label.words().contains("{mound.breath} pockets"))
 }
 
 test "the last row has as few gaps as it can" {
