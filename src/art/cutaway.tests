@@ -93,7 +93,7 @@ test "each vent has its letter, and the plugs that aren't being carried are in p
     for vent, passage in tale.mound.tunnels.vents {
       middle = board.halfway(passage.one, passage.other)
       expect panel.words_at(middle).filter(word => word.to_int() is none)
-        == ["abcdef"[vent..vent + 1]]
+        == ["abcdefghi"[vent..vent + 1]]
       has_plug = panel.figures("plug").any(plug => plug.point().distance(middle) < 0.2)
       expect has_plug == (before.is_plugged[vent] and after.is_plugged[vent])
     }

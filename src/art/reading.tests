@@ -45,7 +45,8 @@ pub fn board(seed: u64, scale: Scale, turns: Int, is_finished: Bool) -> Board {
 
 // Games that end at the first dawn, at a dusk, at a later dawn and in a win.
 pub fn each_board() -> Board {
-  (seed, scale) = each((u64(each(0..4)), Scale.small), (u64(each(0..4)), Scale.medium))
+  (seed, scale) =
+    each((u64(each(0..4)), Scale.small), (u64(each(0..4)), Scale.medium), (u64(8), Scale.large))
   (turns, is_finished) = each((0, false), (5, false), (6, false), (2, true))
   board(seed, scale, turns, is_finished)
 }
@@ -83,6 +84,12 @@ pub fn Picture.figures(self, name: Str) -> List<Element> {
 
 pub fn Picture.places_of(self, name: Str) -> List<Text> {
   @figures(name).map(figure => figure.place())
+}
+
+// The points in a path's data, including a curve's control points.
+pub fn points_in(path: Str) -> List<Point> {
+  numbers = path.replace("M", " ").replace("C", " ").words().filter_map(word => word.to_float())
+  List.filled_by(numbers.size / 2, at => Point { x: numbers[2 * at], y: numbers[2 * at + 1] })
 }
 
 // The paths that are drawn in this colour.

@@ -88,7 +88,7 @@ test "each panel's title, caption and sky say what happened in it" {
     deed = match turn.move {
       :wait => "the termites rest"
       :carry(from, to) =>
-        "a plug is lugged from {"abcdef"[from..from + 1]} to {"abcdef"[to..to + 1]}"
+        "a plug is lugged from {"abcdefghi"[from..from + 1]} to {"abcdefghi"[to..to + 1]}"
     }
 
     expect captions[index] == ["{if is_day { "Day" } else { "Night" }} {index / 2 + 1}", deed]
@@ -114,8 +114,11 @@ test "each panel's title, caption and sky say what happened in it" {
   }
 }
 
-test "the panels are in reading order, with none on top of another" {
-  corners = each_board().panels.map(panel => panel.elements[0].point())
+test "the panels are in reading order, with none hidden or off the sheet" {
+  board = each_board()
+  corners = board.panels.map(panel => panel.elements[0].point())
+  sheet = reading.points_in(board.heading.elements[1].source.split('"').list()[3])[1]
+  expect corners.all(corner => corner.x + 560.0 <= sheet.x and corner.y + 712.0 <= sheet.y)
   for at in 1..corners.size {
     (before, after) = (corners[at - 1], corners[at])
     expect (after.y == before.y and after.x >= before.x + 560.0)
@@ -150,6 +153,12 @@ test "the detour has an arrow for each leg, gold by day and blue by night, with 
 
     // An arrow ends 18 short of its pocket, and in the widest lane it's 56 to one side.
     expect dart.point().distance(pockets[leg[leg.size - 1]]) < 59.0
+
+    // Its shaft is drawn just before it, and leads up to it from the leg's first pocket.
+    at = panel.elements.find(dart) else panic("the dart is in the panel")
+    shaft = reading.points_in(panel.elements[at - 1].attribute("d"))
+    expect shaft[0].distance(pockets[leg[0]]) < 57.0
+    expect dart.heads(shaft[shaft.size - 4], shaft[shaft.size - 1])
   }
 
   expect darts.is_empty() and pins.is_empty()
@@ -165,6 +174,20 @@ test "the model has the mound's own tunnels and rooms" {
   expect board.heading.discs_of("#63b04f") == mound.garden.map(pocket => pockets[pocket].text())
   expect board.panels.all(panel => panel.figures("model").size == 1)
   expect board.heading.labels().any(label => label.words().contains("{mound.breath} pockets"))
+  expect board.heading.labels().any(label => label.words() == board.telling.heading())
+}
+
+test "the queen lies under her own pockets, and the fungus grows round the garden's" {
+  board = each_board()
+  (mound, pockets) = (board.telling.tale.mound, board.plan.pockets)
+  for panel in board.panels {
+    [queen] = panel.figures("queen") else panic("there's one queen")
+    expect mound.queen.all(pocket => pockets[pocket].distance(queen.point()) < 100.0)
+    expect not panel.figures("mushroom").is_empty()
+    for mushroom in panel.figures("mushroom") {
+      expect mound.garden.any(pocket => pockets[pocket].distance(mushroom.point()) < 43.0)
+    }
+  }
 }
 
 test "the last row has as few gaps as it can" {
