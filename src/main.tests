@@ -64,6 +64,45 @@ test "a refused move exits with 1, and says which it was" with scenarios {
   })
 }
 
+test "a move that would wall off a part of the mound, or fill a full vent, says so" with scenarios {
+  with_tool(() => {
+    (move, reason) = each(
+      ("b-c", "it would wall off a part of the mound"),
+      ("b-d", "there's already a plug in the second vent"),
+    )
+    expect run_command("play 1 {move}")
+      == CommandResult { exit_code: 1, stderr: "mound: move 1, {move}, is refused: {reason}\n" }
+  })
+}
+
+test "--trace chooses the bead that the words and the saved picture follow" with scenarios {
+  with_tool(() => {
+    (name, detour) =
+      each(("D1", "D1 hasn't stirred."), ("D2", "D2 took 6 steps to end up back where it began."))
+    expect run_command("play 1 wait wait --trace {name} -o board.svg").stdout.lines().has(detour)
+    picture = (read_file("board.svg") else "").replace("&#39;", "'")
+    expect picture.contains(">{name}'s detour<") and picture.contains(">{detour}<")
+  })
+}
+
+test "-o replaces the file that it names" with scenarios {
+  with_tool(() => {
+    scenarios.write_file("board.svg", "x".repeat(1_000_000))
+    expect run_command("grow 7 -s small -o board.svg").exit_code == 0
+    expect run_command("grow 7 -s small -o fresh.svg").exit_code == 0
+    expect read_file("board.svg") is some(saved) and saved == read_file("fresh.svg")
+  })
+}
+
+test "play makes every move, even after a win, and judges only where they end" with scenarios {
+  with_tool(() => {
+    won = "play 7 b-c c-a a-c c-b"
+    expect ending("{won} wait")[0] == "It's dusk, and the mound isn't won yet."
+    expect ending("{won} wait wait")[0] == "The queen breathes easy after 3 days, 1 over par."
+    expect ending("{won} wait b-c")[0] == "It's dawn, and the mound isn't won yet."
+  })
+}
+
 test "a bad command line exits with 2" with scenarios {
   with_tool(() => {
     arguments = each(
