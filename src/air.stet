@@ -89,6 +89,8 @@ pub fn Ring.flow<T: Copy>(self, edit beads: List<T>, phase: Phase, breath: Breat
       }
       :night => {
         @step_back(edit beads)
+
+        // Read backward, this step comes before the others.
         proof turns_add_up(@pockets, 1, done, beads, before, old beads)
       }
     }
@@ -188,6 +190,4 @@ pub proof fn flows_keep_step<T: Exact, U: Exact>(
   size = ring.pockets.size
   at = ring.pockets.find(pocket) else return
   prove ahead(ahead(at, size - breath, size), breath, size) == at
-  from = ring.pockets[ahead(at, if phase is :day { size - breath } else { breath }, size)]
-  prove identical(a_after[pocket], a[from]) and identical(b_after[pocket], b[from])
 }

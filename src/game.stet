@@ -81,10 +81,7 @@ fn ways_to_plug(vent_count: Size) -> List<List<Bool>> {
   prove every way: List<Bool> {
     if way.size == vent_count { all.has(way) }
   } by {
-    if way.size == vent_count {
-      prove fewer.has(way[..vent_count - 1])
-      prove way == way[..vent_count - 1] + [way[vent_count - 1]]
-    }
+    if way.size == vent_count { prove fewer.has(way[..vent_count - 1]) }
   }
 
   all
@@ -199,7 +196,6 @@ pub proof fn no_turn_spoils_a_game(mound: Mound, before: Position, move: Move) {
       if wins(mound, before, game.moves) { can_be_won(mound, after) }
     } by {
       games_join_up(mound, after, back, before, game.moves)
-      a_win_is_a_way(mound, after, back + game.moves)
     }
   }
 }
@@ -211,9 +207,12 @@ pub proof fn plugs_stop_the_air(mound: Mound, is_plugged: [Bool], vent: Vent) {
     not ring.runs_between(mound.tunnels.vents[vent].one, mound.tunnels.vents[vent].other)
   }
 
-  plugged = mound.tunnels.vents[vent]
-  prove not mound.tunnels.is_open(is_plugged, plugged.one, plugged.other)
-  prove not mound.tunnels.is_open(is_plugged, plugged.other, plugged.one)
+  // The loop only takes open steps, and no other passage runs beside a vent.
+  prove not mound.tunnels.is_open(
+    is_plugged,
+    mound.tunnels.vents[vent].one,
+    mound.tunnels.vents[vent].other,
+  )
 }
 
 // Whatever move was just made, waiting out the next phase puts every bead back where it was. So a

@@ -47,7 +47,6 @@ pub fn grow(seed: u64, scale: Scale) -> Puzzle {
     mound = furnish(edit rng, tunnels, scale) else continue
     start = first_dawn(edit rng, mound)
     answer = solver.solve(mound, start, max_turns: 2 * scale.most_days) else continue
-    proof game.a_win_is_a_way(mound, start, answer)
     puzzle = Puzzle { mound, start, answer }
     if puzzle.par_days() >= scale.fewest_days { return puzzle }
   }

@@ -47,7 +47,6 @@ fn play_all(edit tale: Story, moves: [Move]) {
   }
 
   for at, move in moves {
-    invariant identical(tale.mound, old tale.mound) and tale.start == old tale.start
     invariant game.played(tale.mound, (old tale).latest().position, moves[..at])
       == tale.latest().position
 

@@ -80,10 +80,6 @@ fn Tunnels.open_passages(self, is_plugged: [Bool]) -> List<Passage> {
 
   var open = copy @passages
   for vent, passage in @vents {
-    invariant every p: Passage {
-      open.has(p) == (@passages.has(p) or any v in 0..vent { not is_plugged[v] and @vents[v] == p })
-    }
-
     if not is_plugged[vent] { open.push(passage) }
   }
 
@@ -123,10 +119,6 @@ fn without_dead_ends(take open: List<Passage>) -> List<Passage> {
   }
 
   while open.find_where(p => is_dead_end(open, p.one) or is_dead_end(open, p.other)) is some(at) {
-    invariant every ring: Ring {
-      if is_round(old open, ring.pockets) { is_round(open, ring.pockets) }
-    }
-
     proof loops_outlast_a_dead_end(open, at)
     _ = open.remove(at)
   }

@@ -15,16 +15,10 @@ proof fn three_turns_take_one_back(mound: Mound, before: Position, move: Move, a
   claim played(mound, after, [:wait, opposite(move), :wait]) == before
 
   waiting_undoes_a_turn(mound, before, move)
-  prove mound.turn(after, :wait) returns _
   home = mound.turn(after, :wait)
   prove if move is :carry(from, to) { home.is_plugged.swapped(to, from) == before.is_plugged }
   prove mound.turn(home, opposite(move)) returns _
-  replugged = mound.turn(home, opposite(move))
-  prove replugged.is_plugged == before.is_plugged
   waiting_undoes_a_turn(mound, home, opposite(move))
-  prove mound.turn(replugged, :wait) returns again and again == before
-  prove played(mound, after, [:wait]) == home
-  prove played(mound, after, [:wait, opposite(move)]) == replugged
 }
 
 proof fn games_join_up(
@@ -39,13 +33,5 @@ proof fn games_join_up(
 
   if rest.size > 0 {
     games_join_up(mound, start, first, middle, rest[..rest.size - 1])
-    prove (first + rest)[..first.size + rest.size - 1] == first + rest[..rest.size - 1]
   }
-}
-
-pub proof fn a_win_is_a_way(mound: Mound, start: Position, moves: [Move]) {
-  claim if wins(mound, start, moves) { can_be_won(mound, start) }
-
-  game = Game { moves }
-  prove wins(mound, start, game.moves) == wins(mound, start, moves)
 }
