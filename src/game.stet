@@ -87,7 +87,17 @@ fn ways_to_plug(vent_count: Size) -> List<List<Bool>> {
   all
 }
 
-pub fn Mound.open_loop(self, is_plugged: [Bool]) -> read Ring? { @loops.get(is_plugged) }
+pub fn Mound.open_loop(self, is_plugged: [Bool]) -> read Ring? {
+  claim if result is some(ring) {
+    @tunnels.is_open_round(is_plugged, ring) and @tunnels.is_only_loop(is_plugged, ring)
+  }
+
+  claim if is_plugged.size == @tunnels.vents.size and @tunnels.open_loop(is_plugged) returns found {
+    result == found
+  }
+
+  @loops.get(is_plugged)
+}
 
 // Every way that the plugs may stand.
 pub fn Mound.pluggings(self) -> List<List<Bool>> { @loops.keys() }

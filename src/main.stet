@@ -68,7 +68,9 @@ fn bead_to_trace(tale: Story, name: Str?) -> Bead {
 
 fn tell(options: Options) -> Telling {
   // Whatever the player did first, the story that `solve` tells ends in a win.
-  claim if succeeds and options.command is :solve(_, _) { result.tale.is_won() }
+  claim if succeeds and options.command is :solve(_, _) {
+    result.tale.mound.is_won(result.tale.latest().position)
+  }
 
   (seed, moves) = match options.command {
     :grow(seed) => (seed, List<Move>())

@@ -74,7 +74,11 @@ pub fn Story.at(self, turns: Int) -> read Snapshot {
   if turns == 0 { @start } else { @turns[turns - 1].after }
 }
 
-pub fn Story.latest(self) -> read Snapshot { @at(@turns.size) }
+pub fn Story.latest(self) -> read Snapshot {
+  claim result == (@turns.last()?.after else @start)
+
+  @at(@turns.size)
+}
 
 pub fn Story.is_won(self) -> Bool { @mound.is_won(@latest().position) }
 
