@@ -14,8 +14,10 @@
 3. A day and a night with no plug moved put every bead back exactly where it was.
 4. Air moves only around the one open loop, and never through a plug.
 5. The solver's answer wins when I play it, and I can't win in fewer turns.
-6. Every mound that I'm given can be won, and the same seed gives me the same mound.
-7. The storyboard shows the game that was played.
+6. Every mound that I'm given can be won, whatever moves I've made so far, and the same seed gives
+   me the same mound.
+7. The map and the storyboard show the game that was played.
+8. I win only at a dawn, with every one of the queen's beads fresh and every one of the garden's damp.
 
 ## Other rules that a player would notice
 - A seed is a whole number from 0 to 2^64 - 1. The seed and the size together choose the mound.

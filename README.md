@@ -53,29 +53,49 @@ It exits with 1 for a refused move, 2 for a bad command line, and 3 if the story
 | In src/ | What it has |
 |-|-|
 | air, tunnels, game | The rules library, whose only way to move is `Mound.turn` |
-| solver, proofs/solver | A breadth-first search, and why its answer is a shortest one |
+| solver | A breadth-first search |
+| proofs/ | Why there's no second loop, no player is stuck, and the solver's answer is a shortest one |
 | digging, growing | Mounds from seeds |
 | story | A played game, with each bead followed by name |
 | main, notation, report, text_map | The command, and what it prints |
 | art/ | The storyboard |
 
 ## What's proved
-For every mound and position:
+These hold for every mound and position, in any run that finishes without a panic.
 - A turn never creates or loses a bead or a plug, and moves no plug but the one you carry.
-- A move is accepted just when it waits or takes a plug to a free vent, and leaves a loop open.
+- A move is accepted just when it waits or takes a plug to a free vent, and the loop finder gives a
+  loop for the plugs as they then stand. That it gives one whenever it should is only tested.
+- That loop runs along the mound's open tunnels, never crosses a plug, and is the only loop that's
+  open. This rests on the checks at run time that are listed below.
 - The beads on that loop move one breath along it, forward by day and back by night, and all the
-  others stay put. Finding the loop is only tested.
+  others stay put. That forward is clockwise is only tested.
 - A day and a night with no plug moved put every bead back in its own pocket.
+- A position is won just when it's dawn, all of the queen's pockets are fresh, and all of the
+  garden's are damp.
 - The solver's answer wins under the player's rules, and no shorter list of moves does. If it finds
   no answer, there's none within the number of turns that it was given.
-- Every puzzle that's grown can be won.
+- Every puzzle that's grown can be won, and its shortest win is within its size's range for par.
+  The ranges themselves are only tested.
+- You're never stuck. Any turn can be taken back in three more, so the mound can still be won after
+  any moves, and the game that `solve` tells ends in a win.
+- The record that the map and the storyboard are drawn from is the game that the rules judged. At
+  each dawn and dusk, every named bead is in one pocket, has the colour that the rules have there,
+  and has flowed round the loop that the plugs left open. Drawing that record is only tested.
+
+## What's checked as the program runs
+The program panics if one of these is false for a mound that it's growing.
+- No other passage joins the same two pockets as a vent.
+- What's left when the dead ends are cleared away is a single closed loop.
+- That loop stays inside the mound, and visits no pocket twice.
 
 ## What's only tested
-- That the loop is the one the plugs leave open, runs clockwise, and never passes through a plug.
-  This is compared with a plain model, for every way to plug a sample of mounds.
-- That the goal is judged as described above. The solver's proof uses the same judge as the player.
-- That any move can be taken back, so you're never stuck.
-- That growing comes to an end, and that a seed always grows the same mound.
-- Reading moves, and that the map, the storyboard and the traced bead show the game that was played.
-
-That a loop stays inside the mound, and visits no pocket twice, is checked as the program runs.
+- That a loop is found just when the plugs leave one open and wall nothing off, and that it runs
+  clockwise. This is compared with a plain model, for every way to plug a sample of mounds.
+- That growing comes to an end, where the rooms and the first beads are put, and that the solver has
+  the time and memory to finish.
+- That a seed always grows the same mound. test/seeds.txt pins 161 of them, in all three sizes.
+- That the map and the storyboard show the game: the beads and their names, the plugs, the lit loop,
+  its arrows and the captions. They're read back, and compared with a plain replay of sample games.
+  Nothing tests how the plasticine looks.
+- The traced bead's steps and its detour, against the same replay.
+- Reading and writing moves, the reason that's given for a refusal, and the exit codes.
