@@ -25,19 +25,23 @@ pub data Board {
 // An aimless game of this many turns. If `is_finished`, the solver then wins it.
 pub fn board(seed: u64, scale: Scale, turns: Int, is_finished: Bool) -> Board {
   puzzle = growing.grow(seed, scale)
-  var tale = aimless_game(puzzle, seed, turns), rng = random.new(seed)
+  var tale = aimless_game(puzzle, seed, turns)
   if is_finished {
     for move in puzzle.answer_from(tale.latest().position) { tale.play(move) }
   }
 
   named = tale.named_beads()
   traced = named[Int(seed) % named.size]
-  telling = Telling { seed, scale, par_days: puzzle.par_days(), tale, traced }
+  board_of(Telling { seed, scale, par_days: puzzle.par_days(), tale, traced })
+}
+
+pub fn board_of(telling: Telling) -> Board {
+  var rng = random.new(telling.seed)
   pictures = storyboard.draw(telling).split_text(`<g class="panel"`).map(picture_of)
   Board {
     telling,
-    scenes: plain.scenes(tale),
-    plan: Plan(edit rng, tale.mound),
+    scenes: plain.scenes(telling.tale),
+    plan: Plan(edit rng, telling.tale.mound),
     heading: pictures[0],
     panels: pictures[1..],
   }

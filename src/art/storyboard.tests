@@ -2,7 +2,7 @@ import ../game { Air, Move }
 import ../growing { Scale }
 import ../plain
 import ../story { Story }
-import ./reading { each_board }
+import ./reading { board_of, each_board }
 
 // Plays the solver's answer after these moves.
 fn solved(seed: u64, scale: Scale, first: [Move]) -> Telling {
@@ -162,6 +162,36 @@ test "the detour has an arrow for each leg, gold by day and blue by night, with 
   }
 
   expect darts.is_empty() and pins.is_empty()
+}
+
+// D1 leaves the garden on day 2, and ends up there again.
+test "a day's number and an arrowhead aren't hidden by the bead at the end of its detour" {
+  board = board_of(solved(0, :small, []))
+  panel = board.panels[board.panels.size - 1]
+  [.., bead] = panel.figures("bead") else panic("the traced bead is drawn last")
+  for pin in panel.labels().filter(label => label.words() == "2") {
+    expect pin.point().distance(bead.point()) > 34.0
+  }
+
+  [.., dart] = panel.figures("dart") else panic("the bead has moved")
+  after_dart = panel.elements[(panel.elements.find(dart) else panic("it's in the panel"))..]
+  expect not after_dart.any(element => element.attribute("r") == "24")
+}
+
+test "a day's number isn't hidden by another's, when a bead keeps to one small loop" {
+  board = board_of(solved(1, :medium, List.filled(6, Move.wait)))
+  pins = board.panels[board.panels.size - 1].labels().filter(it => it.words().to_int() is not none)
+  expect pins.size == 10
+  for at, pin in pins {
+    expect pins[..at].all(other => other.point().distance(pin.point()) > 21.0)
+  }
+}
+
+// On night 4, the crew has nowhere to stand but beside F1.
+test "a bead's name isn't hidden by the termites" {
+  elements = board_of(solved(213, :medium, [])).panels[7].elements
+  crew = elements.find_where(it => it.attribute("href") == "#crew") else panic("a plug is carried")
+  expect elements[crew..].any(element => element.words() == "F1")
 }
 
 test "the model has the mound's own tunnels and rooms" {
