@@ -1,9 +1,11 @@
 // Reads a storyboard back from its SVG, so that tests see what a player would.
 import random
+import ../game { Move }
 import ../growing { Scale }
 import ../plain { Scene }
 import ../report { Telling }
 import ../samples { aimless_game }
+import ../story { Story }
 import ./clay { Point }
 import ./model { Plan }
 import ./storyboard
@@ -20,6 +22,15 @@ pub data Board {
   plan: Plan,
   heading: Picture,  // all that comes before the panels, which includes the mound's model
   panels: List<Picture>,
+}
+
+// Plays the solver's answer after these moves.
+pub fn solved(seed: u64, scale: Scale, first: [Move]) -> Telling {
+  puzzle = growing.grow(seed, scale)
+  var tale = Story(puzzle.mound, puzzle.start)
+  for move in first { tale.play(move) }
+  for move in puzzle.answer_from(tale.latest().position) { tale.play(move) }
+  Telling { seed, scale, par_days: puzzle.par_days(), tale, traced: tale.wanderer() }
 }
 
 // An aimless game of this many turns. If `is_finished`, the solver then wins it.
@@ -45,6 +56,15 @@ pub fn board_of(telling: Telling) -> Board {
     heading: pictures[0],
     panels: pictures[1..],
   }
+}
+
+// Games that crowd the picture: wins at par, long aimless games, and a bead that goes to and fro.
+pub fn each_busy_board() -> Board {
+  (seed, scale) =
+    each((u64(each(0..12)), Scale.small), (u64(each(0..4)), Scale.medium), (u64(8), Scale.large))
+  (turns, is_aimless) = each((0, false), (24, false), (40, true))
+  if is_aimless { return board(seed, scale, turns, false) }
+  board_of(solved(seed, scale, List.filled(turns, Move.wait)))
 }
 
 // Games that end at the first dawn, at a dusk, at a later dawn and in a win.
@@ -75,6 +95,32 @@ pub fn Element.point(self) -> Point {
 }
 
 pub fn Element.words(self) -> Text { @between(">", "<").replace("&#39;", "'") }
+
+pub fn Element.number(self, name: Str) -> F64 {
+  @attribute(name).to_float() else panic("it has no such number")
+}
+
+// In hundredths of the font's size, from DejaVu Sans Bold, which the storyboard falls back on.
+table letter_width(letter: u8) -> Int {
+  ' ' or 'i' or 'l' or '\''              => 35
+  ',' or '.'                             => 38
+  'f' or '!'                             => 46
+  'r' or 't'                             => 50
+  'c' or 's'                             => 60
+  'a' or 'e' or 'k' or 'o' or 'v' or 'y' => 69
+  '0'..='9' or 'F' or 'T'                => 70
+  'b' or 'd' or 'g' or 'h' or 'n' or 'p' or 'q' or 'u' => 72
+  'B' or 'P' or 'S'                      => 77
+  'D' or 'I' or 'N'                      => 84
+  'm' or 'M' or 'w'                      => 105
+  else                                   => 111
+}
+
+// How far a label's letters reach from its middle, across and down.
+pub fn Element.reach(self) -> Point {
+  size = @number("font-size")
+  Point { x: F64(@words().bytes.sum(letter => letter_width(letter))) * size / 200.0, y: 0.4 * size }
+}
 
 // Whether a figure that's modelled facing right has been turned to face this way.
 pub fn Element.heads(self, from: Point, to: Point) -> Bool {

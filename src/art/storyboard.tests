@@ -1,17 +1,8 @@
 import ../game { Air, Move }
 import ../growing { Scale }
 import ../plain
-import ../story { Story }
-import ./reading { board_of, each_board }
-
-// Plays the solver's answer after these moves.
-fn solved(seed: u64, scale: Scale, first: [Move]) -> Telling {
-  puzzle = growing.grow(seed, scale)
-  var tale = Story(puzzle.mound, puzzle.start)
-  for move in first { tale.play(move) }
-  for move in puzzle.answer_from(tale.latest().position) { tale.play(move) }
-  Telling { seed, scale, par_days: puzzle.par_days(), tale, traced: tale.wanderer() }
-}
+import ./reading { Element, board_of, each_board, each_busy_board, solved }
+import ../story
 
 fn panels_in(svg: Str) -> List<Text> {
   svg.split_text(`<g class="panel"`).map(panel => "{panel}").split_off(1)
@@ -162,6 +153,36 @@ test "the detour has an arrow for each leg, gold by day and blue by night, with 
   }
 
   expect darts.is_empty() and pins.is_empty()
+}
+
+// Whether an element might hide some of an earlier label. A figure or a line might be anywhere.
+fn may_cover(later: Element, words: Element) -> Bool {
+  if later.source.starts_with("/") or later.source.starts_with("g ") { return false }
+  is_label = later.source.starts_with("text ")
+  if not is_label and not later.source.starts_with("circle ") { return true }
+
+  across = (later.point().x - words.point().x).abs() - words.reach().x
+  down = (later.point().y - words.point().y).abs() - words.reach().y
+  if is_label { return across < later.reach().x and down < later.reach().y }
+  max(across, 0.0).hypot(max(down, 0.0)) < later.number("r")
+}
+
+test "nothing is painted over any word, and no disc over an arrowhead of the detour" {
+  set_time_limit(120s)
+  for panel in each_busy_board().panels {
+    // The detour's panel dims the ending on purpose, so that's left out.
+    veil = panel.elements.find_where(element => element.attribute("opacity") == ".55")
+    shown = panel.elements[(veil else 0)..]
+    for at, mark in shown {
+      later = shown[at + 1..]
+      if mark.source.starts_with("text ") {
+        expect later.first_where(element => may_cover(element, mark)) is none
+      } else if mark.attribute("href") == "#dart" {
+        discs = later.filter(element => element.source.starts_with("circle "))
+        expect discs.all(disc => disc.point().distance(mark.point()) > disc.number("r"))
+      }
+    }
+  }
 }
 
 // D1 leaves the garden on day 2, and ends up there again.
