@@ -31,4 +31,6 @@
 - If any move is refused, nothing is printed or saved but the reason.
 - Only fresh and damp beads have names, so only they can be traced. Without `--trace`, it's the one
   that has wasted the most steps. The distance that a detour is compared with ignores the plugs.
+- In the detour's panel, a day's number goes on its arrow, clear of the arrowheads, the other
+  numbers and the traced bead. If a long game leaves no such spot, the later arrow goes without.
 - `-o` replaces the file that it names.

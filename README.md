@@ -41,7 +41,7 @@ a vent   [a] plug   -- open loop   .. still air
 `-o` also saves a plasticine storyboard, which is best seen in a web browser. Each turn has a panel,
 caught just before the air flows: termites lug the plug, the loop that's opening is orange, and the
 traced bead's next steps are pink. The last panel is that bead's whole detour, gold by day and blue
-by night.
+by night, with each arrow's day pinned on it.
 
 `--size` is small (one plug), medium (two, the default) or large (three). Every command grows the
 mound afresh, which is instant unless it's large. A large one typically takes half a second, and

@@ -34,14 +34,38 @@ pub fn curve(points: [Point]) -> Text {
 
   var path = "M{points[0].text()}"
   for at in 1..points.size {
-    (from, to) = (points[at - 1], points[at])
-    (before, after) = (points[max(at - 2, 0)], points[min(at + 1, points.size - 1)])
-    leaving = from.shifted((to.x - before.x) / 6.0, (to.y - before.y) / 6.0)
-    arriving = to.shifted((from.x - after.x) / 6.0, (from.y - after.y) / 6.0)
-    path.add("C{leaving.text()} {arriving.text()} {to.text()}")
+    (leaving, arriving) = handles(points, at)
+    path.add("C{leaving.text()} {arriving.text()} {points[at].text()}")
   }
 
   path
+}
+
+// The Bézier control points for the part of a curve that leads up to the point with this index.
+fn handles(points: [Point], at: Int) -> (Point, Point) {
+  (from, to) = (points[at - 1], points[at])
+  (before, after) = (points[max(at - 2, 0)], points[min(at + 1, points.size - 1)])
+  leaving = from.shifted((to.x - before.x) / 6.0, (to.y - before.y) / 6.0)
+  arriving = to.shifted((from.x - after.x) / 6.0, (from.y - after.y) / 6.0)
+  (leaving, arriving)
+}
+
+// Closely spaced spots on the curve through these points, from its start to just short of its end.
+pub fn spots_along(points: [Point]) -> List<Point> {
+  var spots = List<Point>()
+  for at in 1..points.size {
+    (leaving, arriving) = handles(points, at)
+    for step in 0..16 {
+      // This is de Casteljau's construction.
+      t = F64(step) / 16.0
+      middle = leaving.toward(arriving, t)
+      early = points[at - 1].toward(leaving, t).toward(middle, t)
+      late = middle.toward(arriving.toward(points[at], t), t)
+      spots.push(early.toward(late, t))
+    }
+  }
+
+  spots
 }
 
 // A thick, flat piece with this outline.
@@ -84,6 +108,14 @@ pub fn gouged(pieces: [Html]) -> Html { "<g filter='url(#gouge)'>{pieces}</g>\n"
 test "a curve through points on a line stays on the line" {
   points = [0.0, 6.0, 12.0].map(x => Point { x, y: 1.0 })
   expect curve(points) == "M0.0 1.0C1.0 1.0 4.0 1.0 6.0 1.0C8.0 1.0 11.0 1.0 12.0 1.0"
+}
+
+test "the spots along a curve follow its bends" {
+  points = [(0.0, 0.0), (48.0, 0.0), (48.0, 48.0)].map(((x, y)) => Point { x, y })
+  expect curve(points) == "M0.0 0.0C8.0 0.0 40.0 -8.0 48.0 0.0C56.0 8.0 48.0 40.0 48.0 48.0"
+  spots = spots_along(points)
+  expect [0, 8, 16, 24].map(at => spots[at].text())
+    == ["0.0 0.0", "24.0 -3.0", "48.0 0.0", "51.0 24.0"]
 }
 
 test "bearings go clockwise, as SVG's rotations do" {

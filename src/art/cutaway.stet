@@ -79,16 +79,15 @@ fn draught(tale: Story, plan: Plan, ring: Ring, phase: Phase) -> Html {
   rolled(pieces)
 }
 
-fn vents(tale: Story, plan: Plan, is_plugged: [Bool], workers: Html) -> Html {
-  var pieces = List<Html>(), names = List<Html>()
+fn vents(tale: Story, plan: Plan, is_plugged: [Bool]) -> Html {
+  var pieces = List<Html>()
   for vent, passage in tale.mound.tunnels.vents {
     middle = plan.middle(passage)
     pieces.push(stamp("vent", middle, plan.bearing(passage)))
     if is_plugged[vent] { pieces.push(stamp("plug", middle, plan.bearing(passage))) }
-    names.push(label(vent_name(vent), middle.shifted(0.0, -1.0), 20, "#fff"))
   }
 
-  "{rolled(pieces)}{workers}<g stroke='{ink}' stroke-width='3' paint-order='stroke'>{names}</g>"
+  rolled(pieces)
 }
 
 // A bead keeps its size and the angle of its thumbprint wherever it goes.
@@ -103,15 +102,25 @@ fn name_at(tale: Story, bead: Bead, here: Point) -> Html {
 }
 
 fn beads(tale: Story, plan: Plan, snapshot: Snapshot, traced: Bead) -> Html {
-  var pieces = List<Html>(), names = List<Html>()
+  var pieces = List<Html>()
   for pocket, bead in snapshot.beads {
     here = plan.pockets[pocket]
     if bead == traced { pieces.push(thread.halo(here)) }
     pieces.push(bead_at(tale, bead, here))
-    names.push(name_at(tale, bead, here))
   }
 
-  "{rolled(pieces)}{names}"
+  rolled(pieces)
+}
+
+// The beads' names and the vents' letters. These go on last, so that nothing hides them.
+fn lettering(tale: Story, plan: Plan, snapshot: Snapshot) -> Html {
+  var names = List<Html>(), letters = List<Html>()
+  for pocket, bead in snapshot.beads { names.push(name_at(tale, bead, plan.pockets[pocket])) }
+  for vent, passage in tale.mound.tunnels.vents {
+    letters.push(label(vent_name(vent), plan.middle(passage).shifted(0.0, -1.0), 20, "#fff"))
+  }
+
+  "{names}<g stroke='{ink}' stroke-width='3' paint-order='stroke'>{letters}</g>"
 }
 
 // Draws on top of the figure named "model", which `model.sculpt` makes.
@@ -137,7 +146,9 @@ pub fn of_turn(tale: Story, plan: Plan, traced: Bead, index: Int) -> Html {
     draught(tale, plan, turn.after.ring, turn.phase),
     thread.next_leg(tale, plan, traced, index),
     beads(tale, plan, before, traced),
-    vents(tale, plan, is_plugged, workers),
+    vents(tale, plan, is_plugged),
+    workers,
+    lettering(tale, plan, before),
   ])
 }
 
@@ -149,7 +160,9 @@ pub fn of_ending(tale: Story, plan: Plan, traced: Bead) -> Html {
     scenery(tale, plan, last_sky(tale)),
     draught(tale, plan, now.ring, now.position.phase),
     beads(tale, plan, now, traced),
-    vents(tale, plan, now.position.is_plugged, workers),
+    vents(tale, plan, now.position.is_plugged),
+    workers,
+    lettering(tale, plan, now),
   ])
 }
 
@@ -157,15 +170,21 @@ pub fn of_ending(tale: Story, plan: Plan, traced: Bead) -> Html {
 pub fn of_detour(tale: Story, plan: Plan, traced: Bead) -> Html {
   now = tale.latest()
   end = plan.pockets[story.pocket_of(now.beads, traced)]
+  legs = thread.whole_journey(tale, plan, traced)
   Html.join([
     scenery(tale, plan, last_sky(tale)),
     beads(tale, plan, now, traced),
-    vents(tale, plan, now.position.is_plugged, ""),
+    vents(tale, plan, now.position.is_plugged),
+    lettering(tale, plan, now),
     "<rect width='{clay.width}' height='{clay.height}' fill='#23122e' opacity='.55'/>",
-    rolled([stamp("hoop", plan.pockets[traced.home])]),
-    thread.whole_journey(tale, plan, traced),
-    rolled([thread.halo(end), bead_at(tale, traced, end)]),
+    rolled([
+      stamp("hoop", plan.pockets[traced.home]),
+      thread.halo(end),
+      bead_at(tale, traced, end),
+    ]),
+    thread.arrows(legs),
     name_at(tale, traced, end),
+    thread.pins(legs, end),
   ])
 }
 

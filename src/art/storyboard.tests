@@ -167,7 +167,7 @@ fn may_cover(later: Element, words: Element) -> Bool {
   max(across, 0.0).hypot(max(down, 0.0)) < later.number("r")
 }
 
-test "nothing is painted over any word, and no disc over an arrowhead of the detour" {
+test "nothing is painted over any word, and no disc or bead over an arrowhead of the detour" {
   set_time_limit(120s)
   for panel in each_busy_board().panels {
     // The detour's panel dims the ending on purpose, so that's left out.
@@ -180,6 +180,7 @@ test "nothing is painted over any word, and no disc over an arrowhead of the det
       } else if mark.attribute("href") == "#dart" {
         discs = later.filter(element => element.source.starts_with("circle "))
         expect discs.all(disc => disc.point().distance(mark.point()) > disc.number("r"))
+        expect not later.any(element => element.attribute("href") == "#bead")
       }
     }
   }

@@ -7,13 +7,17 @@ import ./model { Plan }
 
 const pink = "#ff4fa3"
 
+const halo_radius = 24
+const pin_radius = 11
+const dart_radius = 8
+
 table colours(phase: Phase) -> (Str, Str) {
   :day   => ("#ffe14d", "#2b1a12")
   :night => ("#6f7dff", "#fff")
 }
 
 // Goes under the traced bead, to ring it.
-pub fn halo(at: Point) -> Html { disc(at, 24, pink) }
+pub fn halo(at: Point) -> Html { disc(at, halo_radius, pink) }
 
 // Where the bead is about to go in the turn with this index. This goes under the beads too.
 pub fn next_leg(tale: Story, plan: Plan, bead: Bead, turn: Int) -> Html {
@@ -43,22 +47,14 @@ fn alongside(plan: Plan, leg: [Pocket], clearance: F64) -> List<Point> {
   })
 }
 
-fn arrow(points: [Point], colour: Str) -> Html {
-  tip = points[points.size - 1]
-  heading = points[points.size - 2].bearing(tip)
-  rolled([coil(curve(points), colour, 7), stamp("dart", tip, heading, 1.2, colour)])
-}
+// One day's or one night's part of a journey, as the points that its arrow runs through.
+pub type Leg { day: Int, phase: Phase, points: List<Point> }
 
-// Slides a pin along its arrow until it's clear of the others, if there's room.
-fn clear_spot(from: Point, to: Point, taken: [Point]) -> Point {
-  spots = [0.0, 0.25, 0.5, 0.75].map(fraction => from.toward(to, fraction))
-  spots.first_where(spot => taken.all(other => other.distance(spot) > 22.0)) else from
-}
+fn Leg.tip(self) -> Point { @points[@points.size - 1] }
 
-// Every leg of the bead's journey, gold by day and blue by night, each with its day's number.
-pub fn whole_journey(tale: Story, plan: Plan, bead: Bead) -> Html {
-  var arrows = List<Html>(), pins = List<Html>(), taken = List<Point>()
-  var passes = Map<(Pocket, Pocket), Int>()
+// A leg for each turn in which the bead moved.
+pub fn whole_journey(tale: Story, plan: Plan, bead: Bead) -> List<Leg> {
+  var legs = List<Leg>(), passes = Map<(Pocket, Pocket), Int>()
   for index, turn in tale.turns {
     leg = tale.leg(bead, index)
     if leg.size == 1 { continue }
@@ -69,15 +65,39 @@ pub fn whole_journey(tale: Story, plan: Plan, bead: Bead) -> Html {
     for step in steps { lane = max(lane, passes.get_or_insert(step, 0)) }
     for step in steps { passes[step] = lane + 1 }
     points = alongside(plan, leg, 11.0 + 15.0 * F64(lane % 4))
-
-    (colour, ink) = colours(turn.phase)
-    pin = clear_spot(points[0], points[1], taken)
-    taken.push(pin)
-    arrows.push(arrow(points, colour))
-    pins.push(
-      "<g class='pin'>{rolled([disc(pin, 11, colour)])}{label("{turn.day}", pin, 15, ink)}</g>"
-    )
+    legs.push(Leg { day: turn.day, phase: turn.phase, points })
   }
 
-  "{arrows}{pins}"
+  legs
+}
+
+// Gold by day, and blue by night.
+pub fn arrows(legs: [Leg]) -> Html {
+  Html.join(legs.map(leg => {
+    colour = colours(leg.phase).0
+    heading = leg.points[leg.points.size - 2].bearing(leg.tip())
+    rolled([coil(curve(leg.points), colour, 7), stamp("dart", leg.tip(), heading, 1.2, colour)])
+  }))
+}
+
+// Pins each leg's day on its arrow, at the first spot that's clear of the arrowheads, the other
+// pins and the bead at the journey's `end`. In a long game an arrow may have no such spot, and then
+// it goes without.
+pub fn pins(legs: [Leg], end: Point) -> Html {
+  var taken: List<(Point, Int)> = [(end, halo_radius)], all = List<Html>()
+  for leg in legs { taken.push_unique((leg.tip(), dart_radius)) }
+  for leg in legs {
+    spot = clay.spots_along(leg.points).first_where(it => has_room(it, taken)) else continue
+    taken.push((spot, pin_radius))
+    (colour, ink) = colours(leg.phase)
+    number = label("{leg.day}", spot, 15, ink)
+    all.push("<g class='pin'>{rolled([disc(spot, pin_radius, colour)])}{number}</g>")
+  }
+
+  Html.join(all)
+}
+
+// Whether a pin here would leave a gap round each of these discs, given by middle and radius.
+fn has_room(spot: Point, taken: [(Point, Int)]) -> Bool {
+  taken.all(((middle, radius)) => middle.distance(spot) > F64(radius + pin_radius + 2))
 }
