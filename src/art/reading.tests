@@ -42,7 +42,7 @@ pub fn board(seed: u64, scale: Scale, turns: Int, is_finished: Bool) -> Board {
   }
 
   named = tale.named_beads()
-  traced = named[Int(seed) % named.size]
+  traced = named[Int(seed % u64(named.size))]
   board_of(Telling { seed, scale, par_days: puzzle.par_days(), tale, traced })
 }
 

@@ -216,6 +216,13 @@ test "a bead's name isn't hidden by the termites" {
   expect elements[crew..].any(element => element.words() == "F1")
 }
 
+test "the heading fits the sheet, with the longest seed over a single panel" {
+  board = reading.board(u64.max_value(), :medium, 0, false)
+  [_, heading, _] = board.heading.labels() else panic("the header has three lines")
+  expect heading.words() == "Mound 18446744073709551615, medium. Par is 4 days."
+  expect 2.0 * heading.reach().x <= 616.0
+}
+
 test "the model has the mound's own tunnels and rooms" {
   board = each_board()
   (mound, pockets) = (board.telling.tale.mound, board.plan.pockets)
