@@ -163,6 +163,11 @@ pub fn Picture.words_at(self, point: Point) -> List<Text> {
   @labels().filter(label => label.point().distance(point) < 1.5).map(label => label.words())
 }
 
+// The sheet's bottom right corner.
+pub fn Board.sheet(self) -> Point {
+  points_in(@heading.elements[1].source.split('"').list()[3])[1]
+}
+
 // Path data for straight lines through these pockets.
 pub fn Board.path(self, pockets: [Size]) -> Text {
   "M" + pockets.map(pocket => @plan.pockets[pocket].text()).join("L")

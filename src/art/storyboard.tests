@@ -108,7 +108,7 @@ test "each panel's title, caption and sky say what happened in it" {
 test "the panels are in reading order, with none hidden or off the sheet" {
   board = each_board()
   corners = board.panels.map(panel => panel.elements[0].point())
-  sheet = reading.points_in(board.heading.elements[1].source.split('"').list()[3])[1]
+  sheet = board.sheet()
   expect corners.all(corner => corner.x + 560.0 <= sheet.x and corner.y + 712.0 <= sheet.y)
   for at in 1..corners.size {
     (before, after) = (corners[at - 1], corners[at])
@@ -214,6 +214,32 @@ test "a bead's name isn't hidden by the termites" {
   elements = board_of(solved(213, :medium, [])).panels[7].elements
   crew = elements.find_where(it => it.attribute("href") == "#crew") else panic("a plug is carried")
   expect elements[crew..].any(element => element.words() == "F1")
+}
+
+test "every word fits the sheet, panel or pin that it's on, however long the seed or the game" {
+  set_time_limit(120s)
+  (seed, waits) = each((u64.max_value() / u64(10).pow(each(0..20)), 0), (u64(7), each(200, 2000)))
+  scale = if waits == 0 { each(Scale.small, :medium) } else { :small }
+  board = if waits == 0 {
+    reading.board(seed, scale, 0, each(false, true))
+  } else {
+    board_of(solved(seed, scale, List.filled(waits, Move.wait)))
+  }
+
+  expect board.heading.labels().all(label => is_within(label, 0.0, board.sheet().x))
+  for panel in board.panels {
+    expect panel.labels().first_where(label => not is_within(label, 0.0, 560.0)) is none
+    for at, label in panel.elements {
+      if label.words().to_int() is none { continue }
+      pin = panel.elements[..at].last_where(it => it.source.starts_with("circle "))
+        else panic("a day's number is on a pin")
+      expect label.place() == pin.place() and label.reach().x <= pin.number("r")
+    }
+  }
+}
+
+fn is_within(label: Element, left: F64, right: F64) -> Bool {
+  left <= label.point().x - label.reach().x and label.point().x + label.reach().x <= right
 }
 
 test "the heading fits the sheet, with the longest seed over a single panel" {
