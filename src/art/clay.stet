@@ -99,6 +99,15 @@ pub fn label(text: Str, at: Point, size: Int, colour: Str) -> Html {
   "<text dy='.35em' font-size='{size}' fill='{colour}' transform='translate({at.text()})'>{text}</text>"
 }
 
+// A label that shrinks if it would be wider than `room`. The viewer chooses the font, so this goes
+// by a wide one, in which a digit is 0.7 of the size, and running text about 0.6 for each letter.
+pub fn fitted_label(text: Str, at: Point, size: Int, colour: Str, room: Int) -> Html {
+  require not text.is_empty()
+
+  tenths = text.bytes.sum(letter => if letter.is_digit() { 7 } else { 6 })
+  label(text, at, min(size, 10 * room / tenths), colour)
+}
+
 // Rounds the pieces off, and lifts them from what's behind.
 pub fn rolled(pieces: [Html]) -> Html { "<g filter='url(#roll)'>{pieces}</g>\n" }
 

@@ -2,7 +2,7 @@
 import markup
 import random
 import ../report { Telling, describe_move }
-import ./clay { Point, label, stamp }
+import ./clay { Point, fitted_label }
 import ./cutaway
 import ./model { Plan }
 
@@ -55,15 +55,19 @@ fn columns_for(count: Int) -> Int {
   [4, 5, 3].min_by(columns => count.round_up(columns) - count) else panic("there are three widths")
 }
 
-fn centred(width: Int, y: Int) -> Point { Point { x: F64(width) / 2.0, y: F64(y) } }
+// A line of text across the middle of a sheet or a panel that's this wide.
+fn line(text: Str, width: Int, y: Int, size: Int, colour: Str) -> Html {
+  middle = Point { x: F64(width) / 2.0, y: F64(y) }
+  fitted_label(text, middle, size, colour, room: width - gutter)
+}
 
 fn frame(panel: Panel, x: Int, y: Int) -> Html {
   """
     <g class="panel" transform="translate({x} {y})">
     <rect width="{clay.width}" height="{panel_height}" rx="26" fill="{cream}"/>
     <g clip-path="url(#frame)">{panel.picture}</g>
-    {label(panel.title, centred(clay.width, clay.height + 22), 25, "#a3401b")}
-    {label(panel.caption, centred(clay.width, clay.height + 50), 17, "#4a2c1c")}
+    {line(panel.title, clay.width, clay.height + 22, 25, "#a3401b")}
+    {line(panel.caption, clay.width, clay.height + 50, 17, "#4a2c1c")}
     </g>
 
     """
@@ -71,9 +75,9 @@ fn frame(panel: Panel, x: Int, y: Int) -> Html {
 
 fn header(telling: Telling, width: Int) -> Html {
   Html.join([
-    label("The Mound Breathes Back", centred(width, 46), 38, "#f6b25e"),
-    label(telling.heading(), centred(width, 88), 21, cream),
-    label(aim(telling), centred(width, 120), 16, "#e0c7a8"),
+    line("The Mound Breathes Back", width, 46, 38, "#f6b25e"),
+    line(telling.heading(), width, 88, 21, cream),
+    line(aim(telling), width, 120, 16, "#e0c7a8"),
   ])
 }
 

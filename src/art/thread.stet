@@ -2,7 +2,7 @@
 import markup
 import ../air { Phase, Pocket }
 import ../story { Bead, Story }
-import ./clay { Point, coil, curve, disc, label, rolled, stamp }
+import ./clay { Point, coil, curve, disc, fitted_label, rolled, stamp }
 import ./model { Plan }
 
 const pink = "#ff4fa3"
@@ -90,7 +90,7 @@ pub fn pins(legs: [Leg], end: Point) -> Html {
     spot = clay.spots_along(leg.points).first_where(it => has_room(it, taken)) else continue
     taken.push((spot, pin_radius))
     (colour, ink) = colours(leg.phase)
-    number = label("{leg.day}", spot, 15, ink)
+    number = fitted_label("{leg.day}", spot, 15, ink, 2 * pin_radius)
     all.push("<g class='pin'>{rolled([disc(spot, pin_radius, colour)])}{number}</g>")
   }
 
