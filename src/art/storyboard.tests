@@ -126,6 +126,13 @@ test "the termites' footprints lead from the vent that loses its plug to the one
     :carry(from, to) = turn.move else continue
     expect trails[0].starts_with("M{board.plan.middle(vents[from]).text()}C")
     expect trails[0].ends_with(" {board.plan.middle(vents[to]).text()}")
+
+    // The crew is modelled facing right, and is mirrored when its vent lies to the left.
+    elements = board.panels[index].elements
+    at = elements.find_where(it => it.attribute("href") == "#crew") else panic("there's a crew")
+    crew = elements[at - 1]
+    expect crew.attribute("transform").ends_with("scale(-1 1)")
+      == (board.plan.middle(vents[to]).x < crew.point().x)
   }
 }
 
@@ -150,6 +157,10 @@ test "the detour has an arrow for each leg, gold by day and blue by night, with 
     shaft = reading.points_in(panel.elements[at - 1].attribute("d"))
     expect shaft[0].distance(pockets[leg[0]]) < 57.0
     expect dart.heads(shaft[shaft.size - 4], shaft[shaft.size - 1])
+
+    // The pin is on this arrow, and not on one beside it.
+    bends = List.filled_by(leg.size, step => shaft[3 * step])
+    expect clay.spots_along(bends).any(spot => spot.distance(pin.point()) < 0.3)
   }
 
   expect darts.is_empty() and pins.is_empty()
