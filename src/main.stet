@@ -32,6 +32,8 @@ Options is cli.Cli {
 type Stop { exit_code: u8, message: Text }
 
 fn read_moves(words: [Text]) -> List<Move> {
+  claim if succeeds { result.size == words.size }
+
   words.map(word => {
     read_move(word) else fail Stop {
       exit_code: 2,
@@ -46,7 +48,15 @@ fn play_all(edit tale: Story, moves: [Move]) {
     game.played(tale.mound, (old tale).latest().position, moves) == tale.latest().position
   }
 
+  // The story so far is kept, and gains a turn for each move.
+  claim if succeeds {
+    tale.turns.size == old tale.turns.size + moves.size
+      and tale.turns[..old tale.turns.size] == old tale.turns
+  }
+
   for at, move in moves {
+    invariant tale.turns.size == old tale.turns.size + at
+    invariant tale.turns[..old tale.turns.size] == old tale.turns
     invariant game.played(tale.mound, (old tale).latest().position, moves[..at])
       == tale.latest().position
 
@@ -70,6 +80,15 @@ fn tell(options: Options) -> Telling {
   // Whatever the player did first, the story that `solve` tells ends in a win.
   claim if succeeds and options.command is :solve(_, _) {
     result.tale.mound.is_won(result.tale.latest().position)
+  }
+
+  // From where the player's own moves end, no win is shorter than the rest of that story.
+  claim if succeeds and options.command is :solve(_, words) {
+    solver.needs_more_than(
+      result.tale.mound,
+      result.tale.at(words.size).position,
+      result.tale.turns.size - words.size - 1,
+    )
   }
 
   (seed, moves) = match options.command {
