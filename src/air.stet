@@ -77,6 +77,7 @@ pub fn Ring.flow<T: Copy>(self, edit beads: List<T>, phase: Phase, breath: Breat
   claim has_flowed(self, phase, breath, old beads, beads)
 
   for done in 0..breath {
+    // So far, the ring has turned by one pocket for each step.
     invariant has_flowed(self, phase, done, old beads, beads)
 
     spec before = beads

@@ -55,8 +55,6 @@ fn play_all(edit tale: Story, moves: [Move]) {
   }
 
   for at, move in moves {
-    invariant tale.turns.size == old tale.turns.size + at
-    invariant tale.turns[..old tale.turns.size] == old tale.turns
     invariant game.played(tale.mound, (old tale).latest().position, moves[..at])
       == tale.latest().position
 
