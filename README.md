@@ -44,8 +44,9 @@ traced bead's next steps are pink. The last panel is that bead's whole detour, g
 by night, with each arrow's day pinned on it.
 
 `--size` is small (one plug), medium (two, the default) or large (three). Every command grows the
-mound afresh, which is instant unless it's large. A large one typically takes half a second, and
-the slowest of 200 took 7 seconds and 500 MB.
+mound afresh, which is instant unless it's large. A large one typically takes under a second, and
+the slowest of 1,000 took 15 seconds and 830 MB. Solving a large mound after many moves of your own
+usually takes a few seconds, but has taken 50 seconds and, in another game, 1.4 GB.
 
 It exits with 1 for a refused move, 2 for a bad command line, and 3 if the storyboard can't be saved.
 
@@ -75,9 +76,10 @@ These hold for every mound and position, in any run that finishes without a pani
 - The solver's answer wins under the player's rules, and no shorter list of moves does. If it finds
   no answer, there's none within the number of turns that it was given.
 - Every puzzle that's grown can be won, and its shortest win is within its size's range for par.
-  The ranges themselves are only tested.
+  The ranges themselves, and the par that's printed, are only tested.
 - You're never stuck. Any turn can be taken back in three more, so the mound can still be won after
-  any moves, and the game that `solve` tells ends in a win.
+  any moves.
+- The game that `solve` tells ends in a win, and there's no shorter win from where your moves end.
 - The record that the map and the storyboard are drawn from is the game that the rules judged. At
   each dawn and dusk, every named bead is in one pocket, has the colour that the rules have there,
   and has flowed round the loop that the plugs left open. Drawing that record is only tested.
@@ -96,6 +98,7 @@ The program panics if one of these is false for a mound that it's growing.
 - That a seed always grows the same mound. test/seeds.txt pins 161 of them, in all three sizes.
 - That the map and the storyboard show the game: the beads and their names, the plugs, the lit loop,
   its arrows and the captions. They're read back, and compared with a plain replay of sample games.
-  Nothing tests how the plasticine looks.
+- That the storyboard's words aren't painted over, and fit where they're written, going by the
+  letters of DejaVu Sans Bold. Nothing else about how the plasticine looks is tested.
 - The traced bead's steps and its detour, against the same replay.
 - Reading and writing moves, the reason that's given for a refusal, and the exit codes.
