@@ -1,12 +1,7 @@
 # Notes
 
 ## Open questions about the spec
-- **When is the goal judged?** The spec doesn't say. Here it's judged only at dawn, after the night
-  has had its chance to undo the day. Otherwise an untended mound could be won by nightfall.
-- **What does "shortest" count?** Here it counts turns, a turn being one dawn or one dusk, whether
-  or not a plug is moved. Among equally short answers, the solver's needn't move the fewest plugs.
-- **What if a move would leave two loops open?** The spec speaks of "the open loop", so such a move
-  is refused. It's the same as a move that would wall off a part of the mound.
+None.
 
 ## Rules that must always hold
 1. No bead is ever created or lost.
@@ -15,7 +10,7 @@
 4. Air moves only around the one open loop, and never through a plug.
 5. The solver's answer wins when I play it, and I can't win in fewer turns.
 6. Every mound that I'm given can be won, whatever moves I've made so far, and the same seed gives
-   me the same mound.
+   me the same mound, with the same par and the same answer from `solve`.
 7. The map and the storyboard show the game that was played.
 8. I win only at a dawn, with every one of the queen's beads fresh and every one of the garden's damp.
 
@@ -24,6 +19,11 @@
 - Fresh beads start at the top of the mound, and damp ones in the queen's chamber. A small mound has
   one of each, and the others have two. Every other bead is stale.
 - Each tunnel between two forks has one vent, and a plug can be carried to any free vent, however far.
+- A move that would wall off a part of the mound is refused. It's the same as one that would leave
+  two loops open.
+- "Shortest" counts turns, a turn being one dawn or one dusk, and not the plugs that are carried.
+  Among equally short wins, the answer is the first, comparing move by move: `wait` comes before any
+  carry, and carries go in alphabetical order.
 - Par is the length of a shortest win from the start: 2 to 4 days for a small mound, 4 to 6 for a
   medium one, and 4 or 5 for a large one.
 - `play` makes every move that it's given, even after a win, and judges only where they end. It
