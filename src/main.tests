@@ -85,6 +85,20 @@ test "--trace chooses the bead that the words and the saved picture follow" with
   })
 }
 
+test "by default, the words and the picture follow a bead that moved, if any did" with scenarios {
+  with_tool(() => {
+    (arguments, name, detour) = each(
+      ("6 wait", "D2", "D2 took 2 steps to end up 2 from its start."),
+      ("38 e-b d-c b-a", "D1", "D1 took 6 steps to end up 2 from its start."),
+      ("5 wait", "F1", "F1 hasn't stirred."),
+      ("6 wait --trace F1", "F1", "F1 hasn't stirred."),
+    )
+    expect run_command("play {arguments} -o board.svg").stdout.lines().has(detour)
+    picture = (read_file("board.svg") else "").replace("&#39;", "'")
+    expect picture.contains(">{name}'s detour<") and picture.contains(">{detour}<")
+  })
+}
+
 test "-o replaces the file that it names" with scenarios {
   with_tool(() => {
     scenarios.write_file("board.svg", "x".repeat(1_000_000))
