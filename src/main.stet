@@ -89,6 +89,13 @@ fn tell(options: Options) -> Telling {
     )
   }
 
+  // Unless the player names a bead, one that hasn't moved is never traced while another has.
+  claim if succeeds and options.trace is none {
+    every bead in result.tale.named_beads() {
+      if result.tale.detour(bead).steps > 0 { result.tale.detour(result.traced).steps > 0 }
+    }
+  }
+
   (seed, moves) = match options.command {
     :grow(seed) => (seed, List<Move>())
     :play(seed, words) | :solve(seed, words) => (seed, read_moves(words))

@@ -163,7 +163,9 @@ pub fn Story.journey(self, bead: Bead) -> List<Pocket> {
 }
 
 // How many steps the bead has taken, and how few would have brought it to the same pocket.
-pub data Detour { steps: Int, needed: Int }
+pub data Detour { steps: Size, needed: Size } where needed <= steps
+
+pub fn Detour.wasted(self) -> Size { @steps - @needed }
 
 pub fn Story.detour(self, bead: Bead) -> Detour {
   journey = @journey(bead)
@@ -175,6 +177,14 @@ pub fn Story.detour(self, bead: Bead) -> Detour {
 
 // The named bead that has wasted the most steps.
 pub fn Story.wanderer(self) -> Bead {
+  claim @named_beads().has(result)
+  claim every bead in @named_beads() { @detour(bead).wasted() <= @detour(result).wasted() }
+
+  // A bead that hasn't stirred is never chosen over one that has.
+  claim every bead in @named_beads() {
+    if @detour(bead).steps > 0 { @detour(result).steps > 0 }
+  }
+
   @named_beads().max_by(bead => @detour(bead).steps - @detour(bead).needed)
     else panic("every bead is stale")
 }

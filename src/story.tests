@@ -1,3 +1,4 @@
+import random
 import ./growing { Scale }
 import ./plain
 import ./samples { aimless_game, dawn, wheel, wheel_mound }
@@ -110,5 +111,25 @@ test "on grown mounds, each bead's legs and detour are those of a plain replay" 
 
     expect wasted.size == 2 * scale.pairs
     expect wasted.get(story.wanderer()) == wasted.values().max()
+  }
+}
+
+// Games this short often tie. The beads are shuffled so that a damp one may come before a fresh
+// one.
+test "the wanderer has wasted the most steps, then taken the most, and then has the first name" {
+  var rng = random.new(each(0..200)), start = dawn("FFDDooo", "ef")
+  rng.shuffle(edit start.beads)
+  var story = Story(game.Mound(wheel(), rng.between(1, 3), queen: [5], garden: [4]), start)
+  for turns in 1..=4 {
+    story.play(:carry(rng.below(7), rng.below(7))) catch _ { story.play(:wait) }
+    scenes = plain.scenes(story)
+    var best = "", most = (-1, -1)
+    for name in ["F1", "F2", "D1", "D2"] {
+      steps = plain.legs(story, name).sum(leg => leg.size - 1)
+      needed = plain_distance(story.mound, scenes[0].pocket_of(name), scenes[turns].pocket_of(name))
+      if (steps - needed, steps) > most { (best, most) = (name, (steps - needed, steps)) }
+    }
+
+    expect story.name_of(story.wanderer()) == best
   }
 }
