@@ -13,6 +13,8 @@ None.
    me the same mound, with the same par and the same answer from `solve`.
 7. The map and the storyboard show the game that was played.
 8. I win only at a dawn, with every one of the queen's beads fresh and every one of the garden's damp.
+9. Unless I name a bead, one that hasn't moved is never traced while another named bead has. The
+   storyboard follows the same bead as the printed line.
 
 ## Other rules that a player would notice
 - A seed is a whole number from 0 to 2^64 - 1. The seed and the size together choose the mound.
@@ -30,7 +32,8 @@ None.
   exits with 0 whether or not they win.
 - If any move is refused, nothing is printed or saved but the reason.
 - Only fresh and damp beads have names, so only they can be traced. Without `--trace`, it's the one
-  that has wasted the most steps. The distance that a detour is compared with ignores the plugs.
+  that has wasted the most steps. A tie goes to the one that has taken more steps, and then to the
+  first of F1, F2, D1, D2. The distance that a detour is compared with ignores the plugs.
 - In the detour's panel, a day's number goes on its arrow, clear of the arrowheads, the other
   numbers and the traced bead. If a long game leaves no such spot, the later arrow goes without.
 - `-o` replaces the file that it names.

@@ -175,7 +175,8 @@ pub fn Story.detour(self, bead: Bead) -> Detour {
   }
 }
 
-// The named bead that has wasted the most steps.
+// The named bead that has wasted the most steps. A tie goes to the one that has taken more, and
+// then to the first of F1, F2, D1 and D2.
 pub fn Story.wanderer(self) -> Bead {
   claim @named_beads().has(result)
   claim every bead in @named_beads() { @detour(bead).wasted() <= @detour(result).wasted() }
@@ -185,6 +186,9 @@ pub fn Story.wanderer(self) -> Bead {
     if @detour(bead).steps > 0 { @detour(result).steps > 0 }
   }
 
-  @named_beads().max_by(bead => @detour(bead).steps - @detour(bead).needed)
-    else panic("every bead is stale")
+  // Beads of one colour are listed in the order of their names, and `max_by` keeps the first.
+  @named_beads().max_by(bead => {
+    detour = @detour(bead)
+    (detour.wasted(), detour.steps, @air_of(bead) is :fresh)
+  }) else panic("every bead is stale")
 }
