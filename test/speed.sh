@@ -1,0 +1,21 @@
+#!/bin/sh
+# Every move is a new run, so even the hardest large mounds have to be quick.
+set -eu
+
+# The limit is on processor time, which a busy machine doesn't use up.
+quickly() {
+  (ulimit -t 3 && exec "$PROGRAM" "$@" --size large) > told.txt
+}
+
+quickly grow 837
+grep -qx 'Mound 837, large. Par is 5 days.' told.txt
+quickly play 837 wait d-b
+grep -qx 'F2 took 6 steps to end up 4 from its start.' told.txt
+
+mine='h-e e-i i-f f-h g-f h-i a-b b-c f-d d-e e-f c-h'
+quickly solve 133 $mine
+grep -qx "Moves: $mine wait f-a a-b b-a i-b h-d d-h b-g h-c a-h" told.txt
+
+mine='f-i wait c-f i-g g-e a-b f-d b-g d-b b-d g-f e-i'
+quickly solve 106 $mine
+grep -qx "Moves: $mine wait i-a d-g f-d a-e e-a a-h d-b b-d d-b" told.txt
