@@ -19,3 +19,6 @@ grep -qx "Moves: $mine wait f-a a-b b-a i-b h-d d-h b-g h-c a-h" told.txt
 mine='f-i wait c-f i-g g-e a-b f-d b-g d-b b-d g-f e-i'
 quickly solve 106 $mine
 grep -qx "Moves: $mine wait i-a d-g f-d a-e e-a a-h d-b b-d d-b" told.txt
+
+# This draws games of its own, and limits their memory too. Run by hand, it tries 1,000 mounds.
+"$(dirname "$0")/../slow/large.py" 130 139
