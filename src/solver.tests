@@ -1,5 +1,7 @@
 import random
-import ./samples { dawn, wheel, wheel_mound }
+import ./growing { Scale }
+import ./notation { read_move }
+import ./samples { aimless_game, dawn, wheel, wheel_mound }
 
 // Tries every list of up to this many moves, and remembers nothing.
 fn can_win_within(mound: Mound, position: Position, turns: Int) -> Bool {
@@ -83,4 +85,47 @@ fn after_one_turn(mound: Mound, positions: Set<Position>) -> Set<Position> {
   }
 
   reached
+}
+
+// A breadth-first search from the start alone, which tries the moves as they're written in order.
+// So the first game that it finds to each position is the first of the shortest.
+fn plain_answer(mound: Mound, start: Position) -> List<Move>? {
+  letters = "abcdefghi"[..start.is_plugged.size].char_list()
+  carries = letters.flat_map(from => letters.map(to => "{from}-{to}")).sorted()
+  moves = [Move.wait].list() + carries.filter_map(word => read_move(word))
+  var games = Map.of_pairs([(start, List<Move>())]), next = 0
+  while next < games.size {
+    (here, so_far) = (copy games.key_at(next), copy games.value_at(next))
+    if mound.is_won(here) { return so_far }
+    for move in moves {
+      there = mound.turn(here, move) catch _ { continue }
+      if not games.has(there) { games[there] = so_far + [move] }
+    }
+
+    next += 1
+  }
+
+  none
+}
+
+// These have beads to spare, or too few. Some start with no loop open, or have rooms that overlap.
+test "of the shortest wins from any position, the answer is the first" {
+  var rng = random.new(each(0..30))
+  beads = each("FDooooo", "FFDDooo", "FFFDDoo", "FDDoooo")
+  rooms = rng.between(1, 2)
+  pockets = List.filled_by(4, _ => Size(rng.below(7)))
+  mound = game.Mound(wheel(), rng.between(1, 3), pockets[..rooms], pockets[2..2 + rooms])
+  var start = Position { ..dawn(beads, "ef"), phase: if rng.chance(0.5) { :day } else { :night } }
+  rng.shuffle(edit start.beads)
+  rng.shuffle(edit start.is_plugged)
+  expect solve(mound, start) == plain_answer(mound, start)
+}
+
+test "on grown mounds too, the answer is the first of the shortest wins" {
+  set_time_limit(120s)
+  (scale, seeds) = each((Scale.small, 20), (Scale.medium, 3))
+  seed = u64(each(0..seeds))
+  puzzle = growing.grow(seed, scale)
+  position = copy aimless_game(puzzle, seed, each(0, 5, 12)).latest().position
+  expect puzzle.answer_from(position) == plain_answer(puzzle.mound, position)
 }
