@@ -153,6 +153,43 @@ pub fn Mound.turn(self, position: Position, move: Move) -> Position {
   Position { beads, is_plugged, phase: position.phase.next }
 }
 
+// Every move that might be allowed: waiting, and then the carries in the order of their vents.
+pub fn moves_from(position: Position) -> List<Move> {
+  claim result.has(:wait)
+  claim every from in 0..position.is_plugged.size {
+    every to in 0..position.is_plugged.size {
+      if position.is_plugged[from] and not position.is_plugged[to] { result.has(:carry(from, to)) }
+    }
+  }
+
+  var moves: List<Move> = [:wait]
+  for from, has_plug in position.is_plugged {
+    if not has_plug { continue }
+    for to, is_taken in position.is_plugged {
+      if not is_taken { moves.push(:carry(from, to)) }
+    }
+  }
+
+  moves
+}
+
+// Every position that one turn leads here from.
+pub fn Mound.positions_before(self, after: Position) -> List<Position> {
+  require @fits(after)
+  claim every before in result { @fits(before) }
+  claim every before: Position, move: Move {
+    if @fits(before) and @turn(before, move) returns there and there == after { result.has(before) }
+  }
+
+  // Waiting takes the beads back, and then any plug may be the one that was carried.
+  undone = @turn(after, :wait) catch _ { return [] }
+  moves_from(after).map(move => {
+    var before = copy undone
+    if move is :carry(from, to) { before.is_plugged.swap(from, to) }
+    before
+  })
+}
+
 // The goal only counts at dawn, once the night has had its chance to undo the day.
 pub fn Mound.is_won(self, position: Position) -> Bool {
   require @fits(position)

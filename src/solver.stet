@@ -1,17 +1,14 @@
-// Finds a shortest win, by a breadth-first search over the positions that `Mound.turn` leads to.
-import ./game { Game, Mound, Move, Position, can_be_won, played, wins }
+// Finds a shortest win, by searching from both ends. It plays ever longer games from the start, by
+// `Mound.turn`, and gives one up as soon as the endgame shows that it can't be won in time. So
+// neither search has to go much more than half of the way.
+import ./endgame { Endgame }
+import ./game { Mound, Move, Position, can_be_won, moves_from, wins }
 
-part proofs/solver
+// Positions that have been searched in vain, and for how many turns.
+type Tried = Map<Position, Size>
 
-// How the search first came to a position: by this move, from the position with this number, and
-// this many turns from the start.
-data Arrival { from: Size, move: Move, turns: Size }
-
-// The positions that the search has found, nearest first. The first is the start.
-type Found = Map<Position, Arrival>
-
-// Returns a shortest list of moves that wins from `start`, or none if no list does. With
-// `max_turns`, it doesn't look at longer lists.
+// Returns a shortest list of moves that wins from `start`, or none if no list does. Of several,
+// it's the first in the order of `moves_from`. With `max_turns`, it doesn't look at longer lists.
 pub fn solve(mound: Mound, start: Position, max_turns: Size? = none) -> List<Move>? {
   require mound.fits(start)
   claim if result is some(answer) { wins(mound, start, answer) }
@@ -21,40 +18,17 @@ pub fn solve(mound: Mound, start: Position, max_turns: Size? = none) -> List<Mov
   claim if result is none and max_turns is none { not can_be_won(mound, start) }
 
   if mound.is_won(start) { return [] }
-  var found = Found(), next: Size = 0
-  found[start] = Arrival { from: 0, move: :wait, turns: 0 }
-  while next < found.size {
-    invariant next <= found.size and is_tree(mound, start, found)
-    invariant is_in_order(found, next)
-    invariant every at in 0..next { is_expanded(mound, found, at) }
+  var ending = Endgame(mound, start.beads), tried = Tried()
 
-    here = copy found.key_at(next)
-    turns = found.value_at(next).turns + 1
-    proof no_win_is_nearer(mound, start, found, next, turns - 1)
+  // A game is only won at a dawn, so each round allows one more day.
+  var turns: Size = if start.phase is :day { 2 } else { 1 }
+  loop {
     if max_turns is some(limit) and turns > limit { return none }
-    moves = moves_from(here)
-    for tried, move in moves {
-      invariant next < found.size and is_tree(mound, start, found)
-      invariant found.key_at(next) == here and found.value_at(next).turns + 1 == turns
-      invariant is_in_order(found, next)
-      invariant every at in 0..next { is_expanded(mound, found, at) }
-      invariant every earlier in moves[..tried] { is_followed(mound, found, next, earlier) }
-
-      there = mound.turn(here, move) catch _ { continue }
-      if found.has(there) { continue }
-      if mound.is_won(there) { return route_to(mound, start, found, next) + [move] }
-
-      found[there] = Arrival { from: next, move, turns }
-    }
-
-    next += 1
+    if turns > 2 { ending.deepen() }
+    if ending.is_hopeless(start) { return none }
+    if first_win(ending, edit tried, start, turns) is some(answer) { return answer }
+    turns += 2
   }
-
-  prove every game: Game { not wins(mound, start, game.moves) } by {
-    short_games_are_found(mound, start, found, next, game.moves)
-  }
-
-  none
 }
 
 // No list of moves that's this short wins.
@@ -64,33 +38,16 @@ pub spec fn needs_more_than(mound: Mound, start: Position, turns: Int) -> Bool {
   }
 }
 
-// Every move that might be allowed. Waiting comes first, so that the termites rest on a tie.
-fn moves_from(position: Position) -> List<Move> {
-  claim result.has(:wait)
-  claim every from in 0..position.is_plugged.size {
-    every to in 0..position.is_plugged.size {
-      if position.is_plugged[from] and not position.is_plugged[to] { result.has(:carry(from, to)) }
-    }
+// The first game that wins from here within this many turns.
+fn first_win(ending: Endgame, edit tried: Tried, here: Position, turns: Size) -> List<Move>? {
+  if ending.mound.is_won(here) { return [] }
+  if turns == 0 or turns < ending.fewest_turns(here) { return none }
+  if tried.get(here) is some(searched) and turns <= searched { return none }
+  for move in moves_from(here) {
+    there = ending.mound.turn(here, move) catch _ { continue }
+    if first_win(ending, edit tried, there, turns - 1) is some(rest) { return [move] + rest }
   }
 
-  var moves: List<Move> = [:wait]
-  for from, has_plug in position.is_plugged {
-    if not has_plug { continue }
-    for to, is_taken in position.is_plugged {
-      if not is_taken { moves.push(:carry(from, to)) }
-    }
-  }
-
-  moves
-}
-
-// The moves that lead from the start to the position with this number.
-fn route_to(mound: Mound, start: Position, found: Found, at: Size) -> List<Move> {
-  proved require at < found.size and is_tree(mound, start, found)
-  claim played(mound, start, result) == found.key_at(at)
-  claim result.size == found.value_at(at).turns
-
-  if at == 0 { return [] }
-  arrival = found.value_at(at)
-  route_to(mound, start, found, arrival.from) + [arrival.move]
+  tried[here] = turns
+  none
 }
