@@ -34,6 +34,7 @@ pub type Mound {
   pub readonly garden: List<Pocket>,  // the pockets that want damp beads
   loops: Map<List<Bool>, Ring>,       // the open loop for each way that the plugs may stand
 }
+  claim every is_plugged, _ in @loops { is_plugged.size == @tunnels.vents.size }
   claim every _, ring in @loops { ring.fits(@tunnels.sites.size) }
   claim every pocket in @queen { pocket < @tunnels.sites.size }
   claim every pocket in @garden { pocket < @tunnels.sites.size }
@@ -183,11 +184,23 @@ pub fn Mound.positions_before(self, after: Position) -> List<Position> {
 
   // Waiting takes the beads back, and then any plug may be the one that was carried.
   undone = @turn(after, :wait) catch _ { return [] }
-  moves_from(after).map(move => {
+  all = moves_from(after).map(move => {
     var before = copy undone
     if move is :carry(from, to) { before.is_plugged.swap(from, to) }
     before
   })
+
+  prove every before: Position, move: Move {
+    if @fits(before) and @turn(before, move) returns there and there == after { all.has(before) }
+  } by {
+    if @fits(before) and @turn(before, move) returns there and there == after {
+      waiting_undoes_a_turn(self, before, move)
+      prove moves_from(after).has(opposite(move))
+      prove if move is :carry(from, to) { after.is_plugged.swapped(to, from) == before.is_plugged }
+    }
+  }
+
+  all
 }
 
 // The goal only counts at dawn, once the night has had its chance to undo the day.
@@ -228,6 +241,20 @@ pub spec data Game { moves: List<Move> }
 
 pub spec fn can_be_won(mound: Mound, position: Position) -> Bool {
   any game: Game { wins(mound, position, game.moves) }
+}
+
+// A game is its first move, and then the game that's played from there.
+pub proof fn games_begin_with_a_turn(mound: Mound, start: Position, moves: [Move]) {
+  require mound.fits(start), moves.size > 0
+  claim if mound.turn(start, moves[0]) returns there {
+    played(mound, start, moves) == played(mound, there, moves[1..])
+  } else {
+    played(mound, start, moves) is none
+  }
+
+  if moves.size > 1 {
+    games_begin_with_a_turn(mound, start, moves[..moves.size - 1])
+  }
 }
 
 // No move can spoil a game, since three more turns take it back.

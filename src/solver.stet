@@ -2,7 +2,9 @@
 // `Mound.turn`, and gives one up as soon as the endgame shows that it can't be won in time. So
 // neither search has to go much more than half of the way.
 import ./endgame { Endgame }
-import ./game { Mound, Move, Position, can_be_won, moves_from, wins }
+import ./game { Mound, Move, Position, can_be_won, moves_from, played, wins }
+
+part proofs/solver
 
 // Positions that have been searched in vain, and for how many turns.
 type Tried = Map<Position, Size>
@@ -23,6 +25,11 @@ pub fn solve(mound: Mound, start: Position, max_turns: Size? = none) -> List<Mov
   // A game is only won at a dawn, so each round allows one more day.
   var turns: Size = if start.phase is :day { 2 } else { 1 }
   loop {
+    invariant identical(ending.mound, mound) and ending.covers(start) and were_in_vain(mound, tried)
+    invariant turns >= 1 and (turns % 2 == 0) == (start.phase is :day)
+    invariant needs_more_than(mound, start, turns - 2)
+
+    proof wins_come_at_dawn(mound, start, turns)
     if max_turns is some(limit) and turns > limit { return none }
     if turns > 2 { ending.deepen() }
     if ending.is_hopeless(start) { return none }
@@ -40,14 +47,27 @@ pub spec fn needs_more_than(mound: Mound, start: Position, turns: Int) -> Bool {
 
 // The first game that wins from here within this many turns.
 fn first_win(ending: Endgame, edit tried: Tried, here: Position, turns: Size) -> List<Move>? {
+  proved require ending.covers(here) and were_in_vain(ending.mound, tried)
+  claim were_in_vain(ending.mound, tried)
+  claim if result is some(answer) { wins(ending.mound, here, answer) and answer.size <= turns }
+  claim if result is none { needs_more_than(ending.mound, here, turns) }
+
   if ending.mound.is_won(here) { return [] }
   if turns == 0 or turns < ending.fewest_turns(here) { return none }
   if tried.get(here) is some(searched) and turns <= searched { return none }
-  for move in moves_from(here) {
+  moves = moves_from(here)
+  for at, move in moves {
+    invariant were_in_vain(ending.mound, tried)
+    invariant every earlier in moves[..at] { is_too_slow(ending.mound, here, earlier, turns) }
+
     there = ending.mound.turn(here, move) catch _ { continue }
-    if first_win(ending, edit tried, there, turns - 1) is some(rest) { return [move] + rest }
+    if first_win(ending, edit tried, there, turns - 1) is some(rest) {
+      proof game.games_begin_with_a_turn(ending.mound, here, [move] + rest)
+      return [move] + rest
+    }
   }
 
+  proof no_move_is_quick_enough(ending.mound, here, turns)
   tried[here] = turns
   none
 }
