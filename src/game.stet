@@ -154,8 +154,21 @@ pub fn Mound.turn(self, position: Position, move: Move) -> Position {
   Position { beads, is_plugged, phase: position.phase.next }
 }
 
-// Every move that might be allowed: waiting, and then the carries in the order of their vents.
+// Waiting comes before any carry, and carries go in the order of their vents.
+pub spec fn comes_before(one: Move, other: Move) -> Bool {
+  match (one, other) {
+    (_, :wait) => false
+    (:wait, _) => true
+    (:carry(a, b), :carry(c, d)) => a < c or (a == c and b < d)
+  }
+}
+
+// Every move that might be allowed, in order.
 pub fn moves_from(position: Position) -> List<Move> {
+  claim every late in 0..result.size {
+    every early in 0..late { comes_before(result[early], result[late]) }
+  }
+
   claim result.has(:wait)
   claim every from in 0..position.is_plugged.size {
     every to in 0..position.is_plugged.size {
@@ -165,8 +178,12 @@ pub fn moves_from(position: Position) -> List<Move> {
 
   var moves: List<Move> = [:wait]
   for from, has_plug in position.is_plugged {
+    invariant every move in moves { comes_before(move, :carry(from, 0)) }
+
     if not has_plug { continue }
     for to, is_taken in position.is_plugged {
+      invariant every move in moves { comes_before(move, :carry(from, to)) }
+
       if not is_taken { moves.push(:carry(from, to)) }
     }
   }

@@ -18,8 +18,11 @@ pub type Puzzle { pub readonly mound: Mound, pub readonly start: Position, answe
   claim is_shortest_win(@mound, @start, @answer)
   claim game.can_be_won(@mound, @start)
 
+// It wins, no shorter list of moves does, and it's the first of those that are as short.
 pub spec fn is_shortest_win(mound: Mound, start: Position, moves: [Move]) -> Bool {
-  game.wins(mound, start, moves) and solver.needs_more_than(mound, start, moves.size - 1)
+  game.wins(mound, start, moves)
+    and solver.needs_more_than(mound, start, moves.size - 1)
+    and solver.is_first(mound, start, moves, moves.size)
 }
 
 pub fn Puzzle.par_days(self) -> Int { @answer.size / 2 }

@@ -1,4 +1,4 @@
-// Why the search's answer is a shortest one.
+// Why the search's answer is a shortest one, and the first of those.
 part of solver
 
 spec fn were_in_vain(mound: Mound, tried: Tried) -> Bool {
@@ -21,6 +21,32 @@ proof fn no_move_is_quick_enough(mound: Mound, here: Position, turns: Int) {
     if moves.size > 0 {
       game.games_begin_with_a_turn(mound, here, moves)
       prove is_too_slow(mound, here, moves[0], turns)
+    }
+  }
+}
+
+proof fn the_first_move_decides(
+  mound: Mound,
+  here: Position,
+  move: Move,
+  rest: [Move],
+  turns: Int,
+) {
+  require mound.fits(here), not mound.is_won(here)
+  require every other: Move {
+    if comes_before(other, move) { is_too_slow(mound, here, other, turns) }
+  }
+
+  require mound.turn(here, move) returns there and is_first(mound, there, rest, turns - 1)
+  claim is_first(mound, here, [move] + rest, turns)
+
+  prove every moves: List<Move> {
+    if wins(mound, here, moves) and moves.size <= turns { is_no_later([move] + rest, moves) }
+  } by {
+    if wins(mound, here, moves) and 0 < moves.size <= turns {
+      game.games_begin_with_a_turn(mound, here, moves)
+      prove not is_too_slow(mound, here, moves[0], turns)
+      prove ([move] + rest)[1..] == rest
     }
   }
 }
