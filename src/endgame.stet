@@ -3,11 +3,14 @@ import ./game { Air, Game, Mound, Move, Position, can_be_won, played, wins }
 
 part proofs/endgame
 
+// How far each position that has been found is from a win.
+type TurnsLeft = Map<Position, Size>
+
 pub type Endgame {
   pub readonly mound: Mound,
-  pub readonly beads: List<Air>,    // the beads that are in play, in any order
-  depth: Size,                      // how many turns it has worked back
-  turns_left: Map<Position, Size>,  // how far each position that it has found is from a win
+  pub readonly beads: List<Air>,  // the beads that are in play, in any order
+  depth: Size,                    // how many turns it has worked back
+  turns_left: TurnsLeft,
 }
   claim every position, turns in @turns_left { @mound.fits(position) and turns <= @depth }
   claim has_every_win(@mound, @beads, @turns_left)
@@ -31,7 +34,7 @@ pub fn Endgame.new(mound: Mound, beads: [Air]) -> Endgame {
     pluggings.map(is_plugged => Position { beads: copy layout, is_plugged, phase: :day })
   })
 
-  var turns_left = Map<Position, Size>()
+  var turns_left = TurnsLeft()
   for at, position in won {
     invariant every known, turns in turns_left { won.has(known) and turns == 0 }
     invariant every earlier in won[..at] { turns_left.has(earlier) }
@@ -43,13 +46,9 @@ pub fn Endgame.new(mound: Mound, beads: [Air]) -> Endgame {
     if is_win(mound, beads, position) { turns_left.get(position) == 0 }
   } by {
     if is_win(mound, beads, position) {
-      permutation_count_of(position.beads, beads, :fresh)
-      permutation_count_of(position.beads, beads, :damp)
-      prove is_layout(mound, beads.size, fresh, damp, position.beads)
-      prove layouts.has(position.beads)
-      prove pluggings.has(position.is_plugged)
-      prove position
-        == Position { beads: position.beads, is_plugged: position.is_plugged, phase: :day }
+      wins_are_layouts(mound, beads, position)
+      prove layouts.has(position.beads) and pluggings.has(position.is_plugged)
+      prove position == Position { ..position, phase: :day }
     }
   }
 
@@ -67,7 +66,6 @@ fn winning_layouts(mound: Mound, pockets: Size, fresh: Int, damp: Int) -> List<L
   if pockets == 0 { return [[]] }
   var layouts = List<List<Air>>()
   for at, last in Air.all {
-    invariant every layout in layouts { layout.size == pockets }
     invariant every layout: List<Air> {
       if is_layout(mound, pockets, fresh, damp, layout) and Air.all[..at].has(layout[pockets - 1]) {
         layouts.has(layout)
@@ -84,9 +82,7 @@ fn winning_layouts(mound: Mound, pockets: Size, fresh: Int, damp: Int) -> List<L
       }
     } by {
       if is_layout(mound, pockets, fresh, damp, layout) and layout[pockets - 1] == last {
-        prove is_layout(mound, pockets - 1, fresh_left, damp_left, layout[..pockets - 1])
         prove shorter.has(layout[..pockets - 1])
-        prove layout == layout[..pockets - 1] + [last]
       }
     }
   }
@@ -105,14 +101,7 @@ pub fn Endgame.deepen(edit self) {
 
   for at in 0..@turns_left.size {
     invariant only_adds(@mound, old @turns_left, @turns_left, @depth + 1)
-    invariant every done in 0..at {
-      is_worked_back(
-        @mound,
-        @turns_left,
-        (old @turns_left).key_at(done),
-        (old @turns_left).value_at(done),
-      )
-    }
+    invariant are_worked_back(@mound, @turns_left, old @turns_left, at)
 
     if @turns_left.value_at(at) < @depth { continue }
     spec so_far = @turns_left
@@ -126,14 +115,6 @@ pub fn Endgame.deepen(edit self) {
 
     prove every _, turns in @turns_left { turns <= @depth + 1 }
     prove is_worked_back(@mound, @turns_left, so_far.key_at(at), @depth)
-    prove every done in 0..at {
-      is_worked_back(
-        @mound,
-        @turns_left,
-        (old @turns_left).key_at(done),
-        (old @turns_left).value_at(done),
-      )
-    }
   }
 
   @depth += 1

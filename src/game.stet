@@ -182,8 +182,6 @@ pub fn moves_from(position: Position) -> List<Move> {
 
     if not has_plug { continue }
     for to, is_taken in position.is_plugged {
-      invariant every move in moves { comes_before(move, :carry(from, to)) }
-
       if not is_taken { moves.push(:carry(from, to)) }
     }
   }

@@ -26,8 +26,7 @@ pub fn solve(mound: Mound, start: Position, max_turns: Size? = none) -> List<Mov
   // A game is only won at a dawn, so each round allows one more day.
   var turns: Size = if start.phase is :day { 2 } else { 1 }
   loop {
-    invariant identical(ending.mound, mound) and ending.covers(start) and were_in_vain(mound, tried)
-    invariant turns >= 1 and (turns % 2 == 0) == (start.phase is :day)
+    // The earlier rounds found nothing, so whatever this one finds is a shortest win.
     invariant needs_more_than(mound, start, turns - 2)
 
     proof wins_come_at_dawn(mound, start, turns)
@@ -77,16 +76,11 @@ fn first_win(ending: Endgame, edit tried: Tried, here: Position, turns: Size) ->
   if tried.get(here) is some(searched) and turns <= searched { return none }
   moves = moves_from(here)
   for at, move in moves {
-    invariant were_in_vain(ending.mound, tried)
     invariant every earlier in moves[..at] { is_too_slow(ending.mound, here, earlier, turns) }
 
     there = ending.mound.turn(here, move) catch _ { continue }
     if first_win(ending, edit tried, there, turns - 1) is some(rest) {
       proof game.games_begin_with_a_turn(ending.mound, here, [move] + rest)
-      prove every other: Move {
-        if comes_before(other, move) { is_too_slow(ending.mound, here, other, turns) }
-      }
-
       proof the_first_move_decides(ending.mound, here, move, rest, turns)
       return [move] + rest
     }

@@ -16,19 +16,28 @@ spec fn is_win(mound: Mound, beads: [Air], position: Position) -> Bool {
     and mound.is_won(position)
 }
 
-spec fn has_every_win(mound: Mound, beads: [Air], turns_left: Map<Position, Size>) -> Bool {
+proof fn wins_are_layouts(mound: Mound, beads: [Air], position: Position) {
+  require is_win(mound, beads, position)
+  claim is_layout(
+    mound,
+    beads.size,
+    beads.count(bead => bead is :fresh),
+    beads.count(bead => bead is :damp),
+    position.beads,
+  )
+
+  permutation_count_of(position.beads, beads, :fresh)
+  permutation_count_of(position.beads, beads, :damp)
+}
+
+spec fn has_every_win(mound: Mound, beads: [Air], turns_left: TurnsLeft) -> Bool {
   every position: Position {
     if is_win(mound, beads, position) { turns_left.get(position) == 0 }
   }
 }
 
 // Whatever leads here has been found, and is at most one turn further from a win.
-spec fn is_worked_back(
-  mound: Mound,
-  turns_left: Map<Position, Size>,
-  after: Position,
-  turns: Int,
-) -> Bool {
+spec fn is_worked_back(mound: Mound, turns_left: TurnsLeft, after: Position, turns: Int) -> Bool {
   every before: Position, move: Move {
     if mound.fits(before) and mound.turn(before, move) returns there and there == after {
       turns_left.get(before) is some(further) and further <= turns + 1
@@ -36,13 +45,15 @@ spec fn is_worked_back(
   }
 }
 
+// The same, of this many of the first positions that were known.
+spec fn are_worked_back(mound: Mound, now: TurnsLeft, known: TurnsLeft, count: Int) -> Bool {
+  every at in 0..count {
+    is_worked_back(mound, now, known.key_at(at), known.value_at(at))
+  }
+}
+
 // All that was known is kept in its place, and what's new is this many turns from a win.
-spec fn only_adds(
-  mound: Mound,
-  known: Map<Position, Size>,
-  now: Map<Position, Size>,
-  turns: Int,
-) -> Bool {
+spec fn only_adds(mound: Mound, known: TurnsLeft, now: TurnsLeft, turns: Int) -> Bool {
   known.size <= now.size
     and (every at in 0..known.size {
       now.key_at(at) == known.key_at(at) and now.value_at(at) == known.value_at(at)

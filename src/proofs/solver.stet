@@ -18,10 +18,7 @@ proof fn no_move_is_quick_enough(mound: Mound, here: Position, turns: Int) {
   prove every moves: List<Move> {
     if wins(mound, here, moves) { moves.size > turns }
   } by {
-    if moves.size > 0 {
-      game.games_begin_with_a_turn(mound, here, moves)
-      prove is_too_slow(mound, here, moves[0], turns)
-    }
+    if moves.size > 0 { game.games_begin_with_a_turn(mound, here, moves) }
   }
 }
 
@@ -45,8 +42,6 @@ proof fn the_first_move_decides(
   } by {
     if wins(mound, here, moves) and 0 < moves.size <= turns {
       game.games_begin_with_a_turn(mound, here, moves)
-      prove not is_too_slow(mound, here, moves[0], turns)
-      prove ([move] + rest)[1..] == rest
     }
   }
 }
