@@ -25,9 +25,6 @@ proof fn wins_are_layouts(mound: Mound, beads: [Air], position: Position) {
     beads.count(bead => bead is :damp),
     position.beads,
   )
-
-  permutation_count_of(position.beads, beads, :fresh)
-  permutation_count_of(position.beads, beads, :damp)
 }
 
 spec fn has_every_win(mound: Mound, beads: [Air], turns_left: TurnsLeft) -> Bool {
