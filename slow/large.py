@@ -1,8 +1,11 @@
 #!/usr/bin/env python3
-"""Times $PROGRAM on large mounds, and prints the worst runs. Usage: large.py [FIRST_SEED LAST_SEED]
+"""Times $PROGRAM on large mounds, and prints the worst runs.
 
-Each mound is grown, and then solved after a dozen random moves and after sixty. It fails if a run on
-one of mounds 100 to 199 takes 3 seconds of processor time or 250 MB. Other seeds have no limit.
+Usage: large.py [FIRST_SEED LAST_SEED GAMES_ON_EACH]
+
+Each mound is grown, and each of its random games is solved after a dozen moves and after sixty. It
+fails if a run on one of mounds 100 to 199 takes 3 seconds of processor time or 250 MB. Other seeds
+have no limit.
 """
 import os, random, re, subprocess, sys
 
@@ -29,9 +32,9 @@ def measure(*words):
     return printed
 
 
-def random_moves(seed, drawn_map, count):
+def random_moves(seed, game, drawn_map, count):
     """Draws moves, and draws again from the first that's refused, until the program takes them all."""
-    rng = random.Random(seed)
+    rng = random.Random(f"{seed}/{game}")
     vents = set(re.findall(r"[a-n]", drawn_map))
     plugs, moves, refused = [set(re.findall(r"\[([a-n])\]", drawn_map))], [], []
     while True:
@@ -50,12 +53,14 @@ def random_moves(seed, drawn_map, count):
         del moves[bad - 1:], plugs[bad:]
 
 
-first, last = map(int, sys.argv[1:] or (0, 999))
+first, last, games = map(int, sys.argv[1:] or (0, 999, 3))
 runs = []
 for seed in map(str, range(first, last + 1)):
-    moves = random_moves(seed, measure("grow", seed).split("\n\n")[1], 60)
-    for count in 12, 60:
-        assert "The queen breathes easy" in measure("solve", seed, *moves[:count])
+    drawn_map = measure("grow", seed).split("\n\n")[1]
+    for game in range(games):
+        moves = random_moves(seed, game, drawn_map, 60)
+        for count in 12, 60:
+            assert "The queen breathes easy" in measure("solve", seed, *moves[:count])
 
 for verb in "grow", "solve":
     some = sorted(one for one in runs if one[2].startswith(verb))
