@@ -10,6 +10,9 @@ pub type Air = fresh | damp | stale
 // A mound's vents are numbered from 0.
 pub type Vent = Size
 
+// The ways that a mound's plugs may stand are numbered too, by their place in `Mound.pluggings`.
+pub type Way = Size
+
 pub type Move = wait | carry(from: Vent, to: Vent)
 
 pub table Refusal | reason: Str {
@@ -102,6 +105,9 @@ pub fn Mound.open_loop(self, is_plugged: [Bool]) -> read Ring? {
 
 // Every way that the plugs may stand.
 pub fn Mound.pluggings(self) -> List<List<Bool>> { @loops.keys() }
+
+// Returns none if these plugs leave no loop open.
+pub fn Mound.way_of(self, is_plugged: [Bool]) -> Way? { Way.of(try @loops.position(is_plugged)) }
 
 // Whether the position has a bead for each of this mound's pockets, and covers each of its vents.
 pub fn Mound.fits(self, position: Position) -> Bool {

@@ -58,3 +58,9 @@ test "the positions before a turn are those that some move leads here from" (
     expect moves_from(before).any(move => (mound.turn(before, move) == here) catch _ { false })
   }
 }
+
+test "the ways that the plugs may stand are numbered by their place in the list" {
+  mound = wheel_mound()
+  for way, is_plugged in mound.pluggings() { expect mound.way_of(is_plugged) == way }
+  expect mound.way_of(samples.plugs("ab")) is none
+}
