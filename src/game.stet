@@ -170,24 +170,24 @@ pub spec fn comes_before(one: Move, other: Move) -> Bool {
 }
 
 // Every move that might be allowed, in order.
-pub fn moves_from(position: Position) -> List<Move> {
+pub fn moves_from(is_plugged: [Bool]) -> List<Move> {
   claim every late in 0..result.size {
     every early in 0..late { comes_before(result[early], result[late]) }
   }
 
   claim result.has(:wait)
-  claim every from in 0..position.is_plugged.size {
-    every to in 0..position.is_plugged.size {
-      if position.is_plugged[from] and not position.is_plugged[to] { result.has(:carry(from, to)) }
+  claim every from in 0..is_plugged.size {
+    every to in 0..is_plugged.size {
+      if is_plugged[from] and not is_plugged[to] { result.has(:carry(from, to)) }
     }
   }
 
   var moves: List<Move> = [:wait]
-  for from, has_plug in position.is_plugged {
+  for from, has_plug in is_plugged {
     invariant every move in moves { comes_before(move, :carry(from, 0)) }
 
     if not has_plug { continue }
-    for to, is_taken in position.is_plugged {
+    for to, is_taken in is_plugged {
       if not is_taken { moves.push(:carry(from, to)) }
     }
   }
@@ -205,7 +205,7 @@ pub fn Mound.positions_before(self, after: Position) -> List<Position> {
 
   // Waiting takes the beads back, and then any plug may be the one that was carried.
   undone = @turn(after, :wait) catch _ { return [] }
-  all = moves_from(after).map(move => {
+  all = moves_from(after.is_plugged).map(move => {
     var before = copy undone
     if move is :carry(from, to) { before.is_plugged.swap(from, to) }
     before
@@ -216,7 +216,7 @@ pub fn Mound.positions_before(self, after: Position) -> List<Position> {
   } by {
     if @fits(before) and @turn(before, move) returns there and there == after {
       waiting_undoes_a_turn(self, before, move)
-      prove moves_from(after).has(opposite(move))
+      prove moves_from(after.is_plugged).has(opposite(move))
       prove if move is :carry(from, to) { after.is_plugged.swapped(to, from) == before.is_plugged }
     }
   }

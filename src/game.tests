@@ -50,12 +50,13 @@ test "the positions before a turn are those that some move leads here from" (
 ) {
   mound = Mound(wheel(), each(1, 2, 3), queen: [5], garden: [4])
   here = Position { beads: dawn("FoFoDDo", "").beads, is_plugged, phase: each(:day, :night) }
-  for move in moves_from(here) {
+  for move in moves_from(here.is_plugged) {
     expect mound.positions_before(mound.turn(here, move) catch _ { continue }).has(here)
   }
 
   for before in mound.positions_before(here) {
-    expect moves_from(before).any(move => (mound.turn(before, move) == here) catch _ { false })
+    expect moves_from(before.is_plugged)
+      .any(move => (mound.turn(before, move) == here) catch _ { false })
   }
 }
 

@@ -74,7 +74,7 @@ fn first_win(ending: Endgame, edit tried: Tried, here: Position, turns: Size) ->
   if ending.mound.is_won(here) { return [] }
   if turns == 0 or turns < ending.fewest_turns(here) { return none }
   if tried.get(here) is some(searched) and turns <= searched { return none }
-  moves = moves_from(here)
+  moves = moves_from(here.is_plugged)
   for at, move in moves {
     invariant every earlier in moves[..at] { is_too_slow(ending.mound, here, earlier, turns) }
 
