@@ -59,3 +59,22 @@ pub proof fn choices_keep_the_rules(mound: Mound, before: Position, move: Move) 
     way_after(mound, before.is_plugged, move) is none
   }
 }
+
+// A plug that's been carried can be carried back.
+pub proof fn choices_can_be_undone(mound: Mound, before: Position, move: Move, back: [Choice]) {
+  require mound.fits(before)
+  claim if mound.turn(before, move) returns after and are_choices(mound, after.is_plugged, back) {
+    if mound.way_of(before.is_plugged) is some(way) {
+      any choice in back { choice.way == way }
+    }
+  }
+
+  if mound.turn(before, move) returns after {
+    if move is :carry(from, to) {
+      prove after.is_plugged.swapped(to, from) == before.is_plugged
+      prove way_after(mound, after.is_plugged, :carry(to, from)) == mound.way_of(before.is_plugged)
+    } else {
+      prove way_after(mound, after.is_plugged, :wait) == mound.way_of(before.is_plugged)
+    }
+  }
+}

@@ -1,19 +1,28 @@
-import ./samples { dawn, wheel, wheel_mound }
+import ./samples { dawn, plugs, wheel, wheel_mound }
 import ./solver
 
 test "the endgame begins with every way to lay out the spare beads" {
   (beads, count) = each(("FDooooo", 1), ("FFDoooo", 5), ("FFDDooo", 20), ("Foooooo", 0))
-  ending = Endgame(wheel_mound(), dawn(beads, "").beads)
-  expect ending.turns_left.size == count * wheel_mound().pluggings().size
-  expect ending.turns_left.all((position, turns) => wheel_mound().is_won(position) and turns == 0)
+  won = Endgame(wheel_mound(), dawn(beads, "").beads).layers[0]
+  expect won.rows.size == count
+  for (layout, phase), row in won.rows {
+    expect wheel_mound().is_won(Position { beads: layout, is_plugged: plugs("ef"), phase })
+    expect row.all(is_in => is_in)
+  }
 }
 
-test "a position is at least a turn further off than the endgame has looked, until it's found" {
-  start = dawn("FDooooo", "ef")
-  answer = solver.solve(wheel_mound(), start) else panic("the wheel can be won")
-  var ending = Endgame(wheel_mound(), start.beads)
+// Once it's won, a game can be drawn out by any number of idle days.
+test "a length of game is ruled out just when it's too short or ends at dusk, if it's been reached" {
+  (mound, start) = (wheel_mound(), dawn("FDooooo", "ef"))
+  answer = solver.solve(mound, start) else panic("the wheel can be won")
+  way = mound.way_of(start.is_plugged) else panic("a loop is open")
+  var ending = Endgame(mound, start.beads)
   for depth in 0..12 {
-    expect ending.fewest_turns(start) == min(depth + 1, answer.size)
+    for turns in 0..12 {
+      expect ending.rules_out(start, way, turns)
+        == (turns <= depth and (turns < answer.size or turns % 2 == 1))
+    }
+
     ending.deepen()
   }
 }

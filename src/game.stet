@@ -195,35 +195,6 @@ pub fn moves_from(is_plugged: [Bool]) -> List<Move> {
   moves
 }
 
-// Every position that one turn leads here from.
-pub fn Mound.positions_before(self, after: Position) -> List<Position> {
-  require @fits(after)
-  claim every before in result { @fits(before) }
-  claim every before: Position, move: Move {
-    if @fits(before) and @turn(before, move) returns there and there == after { result.has(before) }
-  }
-
-  // Waiting takes the beads back, and then any plug may be the one that was carried.
-  undone = @turn(after, :wait) catch _ { return [] }
-  all = moves_from(after.is_plugged).map(move => {
-    var before = copy undone
-    if move is :carry(from, to) { before.is_plugged.swap(from, to) }
-    before
-  })
-
-  prove every before: Position, move: Move {
-    if @fits(before) and @turn(before, move) returns there and there == after { all.has(before) }
-  } by {
-    if @fits(before) and @turn(before, move) returns there and there == after {
-      waiting_undoes_a_turn(self, before, move)
-      prove moves_from(after.is_plugged).has(opposite(move))
-      prove if move is :carry(from, to) { after.is_plugged.swapped(to, from) == before.is_plugged }
-    }
-  }
-
-  all
-}
-
 // The goal only counts at dawn, once the night has had its chance to undo the day.
 pub fn Mound.is_won(self, position: Position) -> Bool {
   require @fits(position)
@@ -257,11 +228,26 @@ pub spec fn wins(mound: Mound, start: Position, moves: [Move]) -> Bool {
   played(mound, start, moves) is some(end) and mound.fits(end) and mound.is_won(end)
 }
 
+// No list of just this many moves wins.
+pub spec fn cannot_win_in(mound: Mound, start: Position, turns: Int) -> Bool {
+  every moves: List<Move> {
+    if moves.size == turns { not wins(mound, start, moves) }
+  }
+}
+
 // A list of moves with no limit on its length, as taking moves back makes a game longer.
 pub spec data Game { moves: List<Move> }
 
 pub spec fn can_be_won(mound: Mound, position: Position) -> Bool {
   any game: Game { wins(mound, position, game.moves) }
+}
+
+// A turn ends as it would have if the plugs already stood so, and the termites had rested.
+pub proof fn a_turn_is_a_carry_and_a_wait(mound: Mound, before: Position, move: Move) {
+  require mound.fits(before)
+  claim if mound.turn(before, move) returns after {
+    mound.turn(Position { ..before, is_plugged: after.is_plugged }, :wait) == after
+  }
 }
 
 // A game is its first move, and then the game that's played from there.

@@ -45,21 +45,6 @@ test "the loops that are found in advance are the tunnels' own" (is_plugged: [Bo
   expect wheel_mound().open_loop(is_plugged) == wheel().open_loop(is_plugged)
 }
 
-test "the positions before a turn are those that some move leads here from" (
-  is_plugged: [Bool; 7],
-) {
-  mound = Mound(wheel(), each(1, 2, 3), queen: [5], garden: [4])
-  here = Position { beads: dawn("FoFoDDo", "").beads, is_plugged, phase: each(:day, :night) }
-  for move in moves_from(here.is_plugged) {
-    expect mound.positions_before(mound.turn(here, move) catch _ { continue }).has(here)
-  }
-
-  for before in mound.positions_before(here) {
-    expect moves_from(before.is_plugged)
-      .any(move => (mound.turn(before, move) == here) catch _ { false })
-  }
-}
-
 test "the ways that the plugs may stand are numbered by their place in the list" {
   mound = wheel_mound()
   for way, is_plugged in mound.pluggings() { expect mound.way_of(is_plugged) == way }

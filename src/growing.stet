@@ -22,7 +22,7 @@ pub type Puzzle { pub readonly mound: Mound, pub readonly start: Position, answe
 pub spec fn is_shortest_win(mound: Mound, start: Position, moves: [Move]) -> Bool {
   game.wins(mound, start, moves)
     and solver.needs_more_than(mound, start, moves.size - 1)
-    and solver.is_first(mound, start, moves, moves.size)
+    and solver.is_first(mound, start, moves)
 }
 
 pub fn Puzzle.par_days(self) -> Int { @answer.size / 2 }

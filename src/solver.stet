@@ -1,39 +1,48 @@
 // Finds a shortest win, by searching from both ends. It plays ever longer games from the start, by
 // `Mound.turn`, and gives one up as soon as the endgame shows that it can't be won in time. So
 // neither search has to go much more than half of the way.
+import ./choices { Choice, are_choices, choices_from, choices_keep_the_rules }
 import ./endgame { Endgame }
-import ./game { Mound, Move, Position, can_be_won, comes_before, moves_from, played, wins }
+import ./game { Mound, Move, Position, can_be_won, cannot_win_in, comes_before, played, wins }
+import ./position_set { PositionSet }
 
 part proofs/solver
 
-// Positions that have been searched in vain, and for how many turns.
-type Tried = Map<Position, Size>
+// The turns that have been tried in vain, by how many turns were left after them. Each is recorded
+// as things stood once its plug had been carried, since many different moves come to the same
+// thing.
+type Tried = List<PositionSet>
 
 // Returns a shortest list of moves that wins from `start`, or none if no list does. Of several,
-// it's the first in the order of `moves_from`. With `max_turns`, it doesn't look at longer lists.
+// it's the first, comparing move by move. With `max_turns`, it doesn't look at longer lists.
 pub fn solve(mound: Mound, start: Position, max_turns: Size? = none) -> List<Move>? {
   require mound.fits(start)
   claim if result is some(answer) { wins(mound, start, answer) }
   claim if result is some(answer) { needs_more_than(mound, start, answer.size - 1) }
-  claim if result is some(answer) { is_first(mound, start, answer, answer.size) }
+  claim if result is some(answer) { is_first(mound, start, answer) }
   claim if result is some(answer) and max_turns is some(limit) { answer.size <= limit }
   claim if result is none and max_turns is some(limit) { needs_more_than(mound, start, limit) }
   claim if result is none and max_turns is none { not can_be_won(mound, start) }
 
-  if mound.is_won(start) { return [] }
   var ending = Endgame(mound, start.beads), tried = Tried()
+  choices = choices_from(mound, start.is_plugged)
 
   // A game is only won at a dawn, so each round allows one more day.
-  var turns: Size = if start.phase is :day { 2 } else { 1 }
+  var turns: Size = if start.phase is :day { 0 } else { 1 }
   loop {
     // The earlier rounds found nothing, so whatever this one finds is a shortest win.
     invariant needs_more_than(mound, start, turns - 2)
+    invariant identical(ending.mound, mound) and ending.covers(start) and were_in_vain(mound, tried)
+    invariant (turns % 2 == 0) == (start.phase is :day)
 
     proof wins_come_at_dawn(mound, start, turns)
     if max_turns is some(limit) and turns > limit { return none }
-    if turns > 2 { ending.deepen() }
+    if turns >= 2 { ending.deepen() }
+    tried.grow_to(turns, PositionSet(mound))
+    if first_win(ending, edit tried, start, choices, turns) is some(answer) { return answer }
+    prove needs_more_than(mound, start, turns)
+    prove not wins(mound, start, [])
     if ending.is_hopeless(start) { return none }
-    if first_win(ending, edit tried, start, turns) is some(answer) { return answer }
     turns += 2
   }
 }
@@ -45,10 +54,10 @@ pub spec fn needs_more_than(mound: Mound, start: Position, turns: Int) -> Bool {
   }
 }
 
-// No win of up to this many turns comes before the answer.
-pub spec fn is_first(mound: Mound, start: Position, answer: [Move], turns: Int) -> Bool {
+// No win of the same length comes before the answer.
+pub spec fn is_first(mound: Mound, start: Position, answer: [Move]) -> Bool {
   every moves: List<Move> {
-    if wins(mound, start, moves) and moves.size <= turns { is_no_later(answer, moves) }
+    if wins(mound, start, moves) and moves.size == answer.size { is_no_later(answer, moves) }
   }
 }
 
@@ -63,30 +72,46 @@ pub spec fn is_no_later(one: [Move], other: [Move]) -> Bool {
   }
 }
 
-// The first game that wins from here within this many turns.
-fn first_win(ending: Endgame, edit tried: Tried, here: Position, turns: Size) -> List<Move>? {
-  proved require ending.covers(here) and were_in_vain(ending.mound, tried)
-  claim were_in_vain(ending.mound, tried)
-  claim if result is some(answer) { wins(ending.mound, here, answer) and answer.size <= turns }
-  claim if result is some(answer) { is_first(ending.mound, here, answer, turns) }
-  claim if result is none { needs_more_than(ending.mound, here, turns) }
+// The first game of just this many turns that wins from here.
+fn first_win(
+  ending: Endgame,
+  edit tried: Tried,
+  here: Position,
+  choices: [Choice],
+  turns: Size,
+) -> List<Move>? {
+  proved require ending.covers(here) and are_choices(ending.mound, here.is_plugged, choices)
+  proved require turns <= tried.size and were_in_vain(ending.mound, tried)
+  claim tried.size == old tried.size and were_in_vain(ending.mound, tried)
+  claim if result is some(answer) { wins(ending.mound, here, answer) and answer.size == turns }
+  claim if result is some(answer) { is_first(ending.mound, here, answer) }
+  claim if result is none { cannot_win_in(ending.mound, here, turns) }
 
-  if ending.mound.is_won(here) { return [] }
-  if turns == 0 or turns < ending.fewest_turns(here) { return none }
-  if tried.get(here) is some(searched) and turns <= searched { return none }
-  moves = moves_from(here.is_plugged)
-  for at, move in moves {
-    invariant every earlier in moves[..at] { is_too_slow(ending.mound, here, earlier, turns) }
-
-    there = ending.mound.turn(here, move) catch _ { continue }
-    if first_win(ending, edit tried, there, turns - 1) is some(rest) {
-      proof game.games_begin_with_a_turn(ending.mound, here, [move] + rest)
-      proof the_first_move_decides(ending.mound, here, move, rest, turns)
-      return [move] + rest
-    }
+  mound = ending.mound
+  if turns == 0 {
+    return if mound.is_won(here) { [] } else { none }
   }
 
-  proof no_move_is_quick_enough(ending.mound, here, turns)
-  tried[here] = turns
+  left = turns - 1
+  was_tried = tried[left].row(here.beads, here.phase)
+  for at, choice in choices {
+    invariant tried.size == old tried.size and were_in_vain(mound, tried)
+    invariant every earlier in choices[..at] { is_in_vain(mound, here, earlier.move, left) }
+
+    proof choices_keep_the_rules(mound, here, choice.move)
+    proof game.a_turn_is_a_carry_and_a_wait(mound, here, choice.move)
+    if was_tried[choice.way] { continue }
+    there = mound.turn(here, choice.move) catch _ { panic("every choice is allowed") }
+    if ending.rules_out(there, choice.way, left) { continue }
+    rest = first_win(ending, edit tried, there, ending.choices[choice.way], left) else continue
+    proof game.games_begin_with_a_turn(mound, here, [choice.move] + rest)
+    proof the_first_move_decides(mound, here, choices, at, rest)
+    return [choice.move] + rest
+  }
+
+  proof no_move_wins(mound, here, choices, left)
+  spec so_far = tried[left]
+  tried[left].add(here.beads, here.phase, choices.map(choice => choice.way))
+  proof choices_were_in_vain(mound, here, choices, left, so_far, tried[left])
   none
 }

@@ -27,55 +27,65 @@ proof fn wins_are_layouts(mound: Mound, beads: [Air], position: Position) {
   )
 }
 
-spec fn has_every_win(mound: Mound, beads: [Air], turns_left: TurnsLeft) -> Bool {
+spec fn has_every_win(mound: Mound, beads: [Air], won: PositionSet) -> Bool {
   every position: Position {
-    if is_win(mound, beads, position) { turns_left.get(position) == 0 }
+    if is_win(mound, beads, position) { won.holds(mound, position) }
   }
 }
 
-// Whatever leads here has been found, and is at most one turn further from a win.
-spec fn is_worked_back(mound: Mound, turns_left: TurnsLeft, after: Position, turns: Int) -> Bool {
+// Where the move leads, if it's allowed and a loop was open before it.
+spec fn leads_to(mound: Mound, before: Position, move: Move) -> Position? {
+  if not mound.fits(before) or mound.way_of(before.is_plugged) is none { return none }
+  if mound.turn(before, move) returns after { after } else { none }
+}
+
+// The earlier set has every position that's a turn before one in the later set.
+spec fn leads_into(mound: Mound, earlier: PositionSet, later: PositionSet) -> Bool {
   every before: Position, move: Move {
-    if mound.fits(before) and mound.turn(before, move) returns there and there == after {
-      turns_left.get(before) is some(further) and further <= turns + 1
+    if leads_to(mound, before, move) is some(after) and later.holds(mound, after) {
+      earlier.holds(mound, before)
     }
   }
 }
 
-// The same, of this many of the first positions that were known.
-spec fn are_worked_back(mound: Mound, now: TurnsLeft, known: TurnsLeft, count: Int) -> Bool {
-  every at in 0..count {
-    is_worked_back(mound, now, known.key_at(at), known.value_at(at))
-  }
+// The move leads to a position that's in the set, and comes before this row and way of it.
+spec fn leads_to_the_first(
+  mound: Mound,
+  before: Position,
+  move: Move,
+  later: PositionSet,
+  row: Int,
+  way: Int,
+) -> Bool {
+  leads_to(mound, before, move) is some(after)
+    and later.holds(mound, after)
+    and later.rows.position((after.beads, after.phase)) is some(its_row)
+    and mound.way_of(after.is_plugged) is some(its_way)
+    and (its_row < row or (its_row == row and its_way < way))
 }
 
-// All that was known is kept in its place, and what's new is this many turns from a win.
-spec fn only_adds(mound: Mound, known: TurnsLeft, now: TurnsLeft, turns: Int) -> Bool {
-  known.size <= now.size
-    and (every at in 0..known.size {
-      now.key_at(at) == known.key_at(at) and now.value_at(at) == known.value_at(at)
-    })
-    and (every position, left in known { now.get(position) == left })
-    and (every position, left in now {
-      known.has(position) or (mound.fits(position) and left == turns)
-    })
-}
-
-// A position has been found if it has a win that's short enough, or any win once the endgame is
-// complete.
-proof fn short_wins_are_found(ending: Endgame, position: Position, moves: [Move]) {
+// A position that wins is in the layer for that many turns. Once the layers repeat, it's in one of
+// them however long the win is.
+proof fn wins_are_found(ending: Endgame, position: Position, moves: [Move]) {
   decreases moves.size
   claim if ending.covers(position)
-      and wins(ending.mound, position, moves)
-      and (moves.size > 0 or ending.mound.open_loop(position.is_plugged) is not none)
-      and (moves.size <= ending.depth
-        or every _, turns in ending.turns_left { turns < ending.depth }) {
-    ending.turns_left.get(position) is some(turns) and turns <= moves.size
+      and ending.mound.way_of(position.is_plugged) is not none
+      and wins(ending.mound, position, moves) {
+    (if moves.size < ending.layers.size { ending.layers[moves.size].holds(ending.mound, position) })
+      and (if ending.is_complete() {
+        any turns in 0..ending.layers.size - 1 {
+          ending.layers[turns].holds(ending.mound, position)
+        }
+      })
   }
 
   if moves.size == 0 or not ending.covers(position) { return }
   game.games_begin_with_a_turn(ending.mound, position, moves)
-  if ending.mound.turn(position, moves[0]) returns there {
-    short_wins_are_found(ending, there, moves[1..])
+  there = leads_to(ending.mound, position, moves[0]) else return
+  wins_are_found(ending, there, moves[1..])
+  prove every turns in 0..ending.layers.size - 1 {
+    if ending.layers[turns].holds(ending.mound, there) {
+      ending.layers[turns + 1].holds(ending.mound, position)
+    }
   }
 }
