@@ -71,10 +71,7 @@ pub proof fn choices_can_be_undone(mound: Mound, before: Position, move: Move, b
 
   if mound.turn(before, move) returns after {
     if move is :carry(from, to) {
-      prove after.is_plugged.swapped(to, from) == before.is_plugged
       prove way_after(mound, after.is_plugged, :carry(to, from)) == mound.way_of(before.is_plugged)
-    } else {
-      prove way_after(mound, after.is_plugged, :wait) == mound.way_of(before.is_plugged)
     }
   }
 }

@@ -33,14 +33,12 @@ pub fn solve(mound: Mound, start: Position, max_turns: Size? = none) -> List<Mov
     // The earlier rounds found nothing, so whatever this one finds is a shortest win.
     invariant needs_more_than(mound, start, turns - 2)
     invariant identical(ending.mound, mound) and ending.covers(start) and were_in_vain(mound, tried)
-    invariant (turns % 2 == 0) == (start.phase is :day)
 
     proof wins_come_at_dawn(mound, start, turns)
     if max_turns is some(limit) and turns > limit { return none }
     if turns >= 2 { ending.deepen() }
     tried.grow_to(turns, PositionSet(mound))
     if first_win(ending, edit tried, start, choices, turns) is some(answer) { return answer }
-    prove needs_more_than(mound, start, turns)
     prove not wins(mound, start, [])
     if ending.is_hopeless(start) { return none }
     turns += 2

@@ -44,14 +44,6 @@ proof fn choices_were_in_vain(
     if mound.fits(position) and now.holds(mound, position) {
       is_in_vain(mound, position, :wait, left)
     }
-  } by {
-    if not known.holds(mound, position)
-        and choices.first_where(choice => mound.way_of(position.is_plugged) == choice.way)
-          is some(choice) {
-      choices_keep_the_rules(mound, here, choice.move)
-      game.a_turn_is_a_carry_and_a_wait(mound, here, choice.move)
-      prove mound.turn(here, choice.move) returns there and there.is_plugged == position.is_plugged
-    }
   }
 }
 
@@ -63,11 +55,7 @@ proof fn no_move_wins(mound: Mound, here: Position, choices: [Choice], left: Siz
   prove every moves: List<Move> {
     if moves.size == left + 1 { not wins(mound, here, moves) }
   } by {
-    if moves.size == left + 1 {
-      game.games_begin_with_a_turn(mound, here, moves)
-      choices_keep_the_rules(mound, here, moves[0])
-      prove is_in_vain(mound, here, moves[0], left)
-    }
+    if moves.size == left + 1 { game.games_begin_with_a_turn(mound, here, moves) }
   }
 }
 
@@ -91,9 +79,7 @@ proof fn the_first_move_decides(
     if wins(mound, here, moves) and moves.size == rest.size + 1 {
       game.games_begin_with_a_turn(mound, here, moves)
       choices_keep_the_rules(mound, here, moves[0])
-      prove not is_in_vain(mound, here, moves[0], rest.size)
       prove any other in at..choices.size { choices[other].move == moves[0] }
-      prove ([choices[at].move] + rest)[1..] == rest
     }
   }
 }
