@@ -44,9 +44,15 @@ traced bead's next steps are pink. The last panel is that bead's whole detour, g
 by night, with each arrow's day pinned on it.
 
 `--size` is small (one plug), medium (two, the default) or large (three). Every command grows the
-mound afresh, which is instant unless it's large. A large one typically takes under a second, and
-the slowest of 1,000 took 15 seconds and 830 MB. Solving a large mound after many moves of your own
-usually takes a few seconds, but has taken 50 seconds and, in another game, 1.4 GB.
+mound afresh, and nothing is saved between runs. These are the worst that were measured on large
+mounds 0 to 999, and aren't a bound:
+
+| Run | Time | Memory |
+|-|-|-|
+| `grow`, which every `play` repeats | 0.04 s | 3 MB |
+| `solve`, after 12 or 60 random moves | 0.35 s (mound 139) | 7 MB (mound 139) |
+
+The games are slow/large.py's: three on each mound, and thirty on each of mounds 100 to 199.
 
 It exits with 1 for a refused move, 2 for a bad command line, and 3 if the storyboard can't be saved.
 
@@ -54,7 +60,8 @@ It exits with 1 for a refused move, 2 for a bad command line, and 3 if the story
 | In src/ | What it has |
 |-|-|
 | air, tunnels, game | The rules library, whose only way to move is `Mound.turn` |
-| solver | A breadth-first search |
+| solver, endgame | A search from the start, and one that works back from the wins to meet it |
+| choices, position_set | The moves that those searches try, and the positions that they remember |
 | proofs/ | Why there's no second loop, no player is stuck, and the solver's answer is a shortest one |
 | digging, growing | Mounds from seeds |
 | story | A played game, with each bead followed by name |
@@ -73,8 +80,9 @@ These hold for every mound and position, in any run that finishes without a pani
 - A day and a night with no plug moved put every bead back in its own pocket.
 - A position is won just when it's dawn, all of the queen's pockets are fresh, and all of the
   garden's are damp.
-- The solver's answer wins under the player's rules, and no shorter list of moves does. If it finds
-  no answer, there's none within the number of turns that it was given.
+- The solver's answer wins under the player's rules, and no shorter list of moves does. Of the wins
+  that are as short, it's the first: waiting comes before any carry, and carries go in the order of
+  their vents. If it finds no answer, there's none within the number of turns that it was given.
 - Every puzzle that's grown can be won, and its shortest win is within its size's range for par.
   The ranges themselves, and the par that's printed, are only tested.
 - You're never stuck. Any turn can be taken back in three more, so the mound can still be won after
@@ -83,6 +91,8 @@ These hold for every mound and position, in any run that finishes without a pani
 - The record that the map and the storyboard are drawn from is the game that the rules judged. At
   each dawn and dusk, every named bead is in one pocket, has the colour that the rules have there,
   and has flowed round the loop that the plugs left open. Drawing that record is only tested.
+- Unless you name a bead, one that has taken no steps is never traced while another named bead has
+  taken some. This rests on the last check below. Counting the steps is only tested.
 
 ## What's checked as the program runs
 The program panics if one of these is false for a mound that it's growing.
@@ -90,15 +100,19 @@ The program panics if one of these is false for a mound that it's growing.
 - What's left when the dead ends are cleared away is a single closed loop.
 - That loop stays inside the mound, and visits no pocket twice.
 
+It also panics if a bead has taken fewer steps than the shortest way to where it ends up.
+
 ## What's only tested
 - That a loop is found just when the plugs leave one open and wall nothing off, and that it runs
   clockwise. This is compared with a plain model, for every way to plug a sample of mounds.
 - That growing comes to an end, where the rooms and the first beads are put, and that the solver has
-  the time and memory to finish.
+  the time and memory to finish. test/speed.sh holds a sample of large games to 3 seconds, and the
+  random ones among them to 250 MB.
 - That a seed always grows the same mound. test/seeds.txt pins 161 of them, in all three sizes.
 - That the map and the storyboard show the game: the beads and their names, the plugs, the lit loop,
   its arrows and the captions. They're read back, and compared with a plain replay of sample games.
 - That the storyboard's words aren't painted over, and fit where they're written, going by the
   letters of DejaVu Sans Bold. Nothing else about how the plasticine looks is tested.
-- The traced bead's steps and its detour, against the same replay.
+- The traced bead's steps and its detour, and which of the beads that moved is chosen, against the
+  same replay. That the storyboard follows the same bead as the printed line.
 - Reading and writing moves, the reason that's given for a refusal, and the exit codes.

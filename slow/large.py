@@ -6,6 +6,8 @@ Usage: large.py [FIRST_SEED LAST_SEED GAMES_ON_EACH]
 Each mound is grown, and each of its random games is solved after a dozen moves and after sixty. It
 fails if a run on one of mounds 100 to 199 takes 3 seconds of processor time or 250 MB. Other seeds
 have no limit.
+
+A child's memory never reads lower than this script's own, about 15 MB. Use time(1) to see below that.
 """
 import os, random, re, subprocess, sys
 
