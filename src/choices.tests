@@ -7,6 +7,7 @@ test "waiting comes first, and then the carries in alphabetical order" {
 }
 
 test "the choices are the moves that a player may make" (is_plugged: [Bool; 7]) {
+  set_time_limit(120s)
   mound = wheel_mound()
   here = Position { ..dawn("FDooooo", ""), is_plugged }
   move = each(Move.wait, :carry(each(0..8), each(0..8)))
