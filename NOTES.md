@@ -15,6 +15,12 @@ None.
 8. I win only at a dawn, with every one of the queen's beads fresh and every one of the garden's damp.
 9. Unless I name a bead, one that hasn't moved is never traced while another named bead has. The
    storyboard follows the same bead as the printed line.
+10. A hint is exact. The moves that it lists are just those that `play` accepts, and playing any
+    `best` move, turn after turn, wins in just the turns promised.
+11. My moves' costs add up to the days by which my best remaining win is over par.
+12. In words and picture alike, level 1 recommends nothing, and level 2 never reveals where the plug
+    goes.
+13. No termite, pin or tag is on any bead's name.
 
 ## Other rules that a player would notice
 - A seed is a whole number from 0 to 2^64 - 1. The seed and the size together choose the mound.
@@ -35,5 +41,10 @@ None.
   that has wasted the most steps. A tie goes to the one that has taken more steps, and then to the
   first of F1, F2, D1, D2. The distance that a detour is compared with ignores the plugs.
 - In the detour's panel, a day's number goes on its arrow, clear of the arrowheads, the other
-  numbers and the traced bead. If a long game leaves no such spot, the later arrow goes without.
+  numbers, the traced bead and every bead's name. If there's no such spot, the arrow goes without.
+- A move's cost is the days by which it puts off the earliest possible win, counting from the first
+  dawn. So the first move after a win always costs something.
+- If my moves end in a win, a hint lists no moves and gives no nudge, in words or picture.
+- In a hint's storyboard, the first line of advice takes the place of the verdict as a caption.
+- Every storyboard has a key, to just the marks that are on that sheet.
 - `-o` replaces the file that it names.
