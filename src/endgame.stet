@@ -101,6 +101,9 @@ fn suits(mound: Mound, pocket: Size, bead: Air) -> Bool {
     and (bead is :damp or not mound.garden.has(pocket))
 }
 
+// How many turns it has worked back.
+pub fn Endgame.depth(self) -> Int { @layers.size - 1 }
+
 // Works back one more turn.
 pub fn Endgame.deepen(edit self) {
   claim identical(@mound, old @mound) and @beads == old @beads

@@ -3,7 +3,7 @@
 // neither search has to go much more than half of the way.
 import ./choices { Choice, are_choices, choices_from, choices_keep_the_rules }
 import ./endgame { Endgame }
-import ./game { Mound, Move, Position, can_be_won, cannot_win_in, comes_before, played, wins }
+import ./game { Air, Mound, Move, Position, can_be_won, cannot_win_in, comes_before, played, wins }
 import ./position_set { PositionSet }
 
 part proofs/solver
@@ -12,6 +12,17 @@ part proofs/solver
 // as things stood once its plug had been carried, since many different moves come to the same
 // thing.
 type Tried = List<PositionSet>
+
+// A search of one mound. What it learns from one position saves it work on the next.
+pub type Solver { pub readonly ending: Endgame, tried: Tried }
+  claim were_in_vain(@ending.mound, @tried)
+
+pub fn Solver.new(mound: Mound, beads: [Air]) -> Solver {
+  require beads.size == mound.tunnels.sites.size
+  claim identical(result.ending.mound, mound) and result.ending.beads == beads
+
+  Solver { ending: Endgame(mound, beads), tried: [] }
+}
 
 // Returns a shortest list of moves that wins from `start`, or none if no list does. Of several,
 // it's the first, comparing move by move. With `max_turns`, it doesn't look at longer lists.
@@ -24,23 +35,39 @@ pub fn solve(mound: Mound, start: Position, max_turns: Size? = none) -> List<Mov
   claim if result is none and max_turns is some(limit) { needs_more_than(mound, start, limit) }
   claim if result is none and max_turns is none { not can_be_won(mound, start) }
 
-  var ending = Endgame(mound, start.beads), tried = Tried()
-  choices = choices_from(mound, start.is_plugged)
+  var solver = Solver(mound, start.beads)
+  solver.solve(start, max_turns)
+}
+
+// Gives the same answer as `solve`, whatever it's been asked before.
+pub fn Solver.solve(edit self, start: Position, max_turns: Size? = none) -> List<Move>? {
+  proved require @ending.covers(start)
+  spec mound = (old @ending).mound
+  claim identical(@ending.mound, old @ending.mound) and @ending.beads == old @ending.beads
+  claim if result is some(answer) { wins(mound, start, answer) }
+  claim if result is some(answer) { needs_more_than(mound, start, answer.size - 1) }
+  claim if result is some(answer) { is_first(mound, start, answer) }
+  claim if result is some(answer) and max_turns is some(limit) { answer.size <= limit }
+  claim if result is none and max_turns is some(limit) { needs_more_than(mound, start, limit) }
+  claim if result is none and max_turns is none { not can_be_won(mound, start) }
+
+  choices = choices_from(@ending.mound, start.is_plugged)
 
   // A game is only won at a dawn, so each round allows one more day.
   var turns: Size = if start.phase is :day { 0 } else { 1 }
   loop {
     // The earlier rounds found nothing, so whatever this one finds is a shortest win.
     invariant needs_more_than(mound, start, turns - 2)
-    invariant identical(ending.mound, mound) and ending.covers(start) and were_in_vain(mound, tried)
+    invariant identical(@ending.mound, mound) and @ending.beads == old @ending.beads
+    invariant were_in_vain(mound, @tried)
 
     proof wins_come_at_dawn(mound, start, turns)
     if max_turns is some(limit) and turns > limit { return none }
-    if turns >= 2 { ending.deepen() }
-    tried.grow_to(turns, PositionSet(mound))
-    if first_win(ending, edit tried, start, choices, turns) is some(answer) { return answer }
+    if @ending.depth() < turns / 2 { @ending.deepen() }
+    @tried.grow_to(turns, PositionSet(@ending.mound))
+    if first_win(@ending, edit @tried, start, choices, turns) is some(answer) { return answer }
     prove not wins(mound, start, [])
-    if ending.is_hopeless(start) { return none }
+    if @ending.is_hopeless(start) { return none }
     turns += 2
   }
 }

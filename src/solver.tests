@@ -129,3 +129,17 @@ test "on grown mounds too, the answer is the first of the shortest wins" {
   position = copy aimless_game(puzzle, seed, each(0, 5, 12)).latest().position
   expect puzzle.answer_from(position) == plain_answer(puzzle.mound, position)
 }
+
+// With a breath of 2, some of these positions can't be won, and others can.
+test "a solver's answer doesn't depend on what it was asked before" {
+  var rng = random.new(each(0..6))
+  mound = game.Mound(wheel(), each(1, 2, 3), queen: [5], garden: [4])
+  var start = dawn("FDooooo", "ef")
+  var solver = Solver(mound, start.beads)
+  for _ in 0..12 {
+    rng.shuffle(edit start.beads)
+    rng.shuffle(edit start.is_plugged)
+    start.phase = if rng.chance(0.5) { :day } else { :night }
+    expect solver.solve(start) == plain_answer(mound, start)
+  }
+}
