@@ -2,6 +2,7 @@
 import cli
 import io
 import system
+import ./hints { advise }
 import ./art/storyboard
 import ./game { Move }
 import ./growing { Scale }
@@ -23,6 +24,7 @@ type Command =
   | grow(seed: u64)                      // show the mound that this number grows
   | play(seed: u64, moves: List<Text>)   // play these moves, from the first dawn
   | solve(seed: u64, moves: List<Text>)  // play any moves given, and then a shortest win
+  | hint(seed: u64, moves: List<Text>)   // play any moves given, and then get advice
 
 Options is cli.Cli {
   size as "-s --size", trace as "-t --trace BEAD", out as "-o --out", command as "COMMAND"
@@ -98,7 +100,7 @@ fn tell(options: Options) -> Telling {
 
   (seed, moves) = match options.command {
     :grow(seed) => (seed, List<Move>())
-    :play(seed, words) | :solve(seed, words) => (seed, read_moves(words))
+    :play(seed, words) | :solve(seed, words) | :hint(seed, words) => (seed, read_moves(words))
   }
 
   puzzle = growing.grow(seed, options.size)
@@ -109,7 +111,8 @@ fn tell(options: Options) -> Telling {
   }
 
   traced = bead_to_trace(tale, options.trace)
-  Telling { seed, scale: options.size, par_days: puzzle.par_days(), tale, traced }
+  advice = if options.command is :hint(_, _) { some(advise(tale)) } else { none }
+  Telling { seed, scale: options.size, par_days: puzzle.par_days(), tale, traced, advice }
 }
 
 fn main() -> u8 {

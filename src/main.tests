@@ -148,3 +148,43 @@ test "a picture that can't be saved exits with 3, and a refused move saves none"
     expect read_file("board.svg") is none
   })
 }
+
+// The paragraphs that `hint` prints after all that `play` does.
+fn advice_on(game: Str, options: Str = "") -> List<Text> {
+  outcome = run_command("hint {game} {options}")
+  expect outcome.exit_code == 0 and outcome.stderr == ""
+  rest = outcome.stdout.strip_prefix("{run_command("play {game}").stdout}\n")
+    else panic("a hint begins with what play prints")
+  rest.trim_suffix("\n").split_text("\n\n").map(paragraph => "{paragraph}")
+}
+
+test "a hint says where the player stands, and which moves cost days" with scenarios {
+  with_tool(() => {
+    expect advice_on("7 -s small")[0] == "Par is still in reach, in 4 more turns."
+    expect advice_on("308 a-c c-b f-c c-a b-c wait --trace D2")[0] == """
+      The best win left is 3 over par, in 8 more turns.
+      Day 2: f-c cost 2 days.
+      Day 3: b-c cost 1 day.
+      """
+  })
+}
+
+test "playing on after a win costs days" with scenarios {
+  with_tool(() => {
+    won = "7 -s small b-c c-a a-c c-b"
+    expect advice_on(won) == ["The mound is won."]
+    expect advice_on("{won} wait")[0]
+      == "The best win left is 1 over par, in 1 more turn.\nDay 3: wait cost 1 day."
+    expect advice_on("{won} wait wait") == ["The mound is won.\nDay 3: wait cost 1 day."]
+  })
+}
+
+test "hint fails as play does" with scenarios {
+  with_tool(() => {
+    (arguments, exit_code) =
+      each(("1 b-a a-z", 1), ("1 bc", 2), ("1 --trace F3", 2), ("1 -o missing/board.svg", 3))
+    outcome = run_command("hint {arguments}")
+    expect outcome == run_command("play {arguments}")
+    expect outcome.exit_code == exit_code and outcome.stdout == ""
+  })
+}

@@ -1,4 +1,5 @@
 // What the commands say, in words. The storyboard's captions use the same ones.
+import ./hints { Advice }
 import ./game { Move }
 import ./growing { Scale }
 import ./notation { vent_name, write_move }
@@ -6,7 +7,14 @@ import ./story { Bead, Story }
 import ./text_map
 
 // A story, and what its teller should say about it.
-pub data Telling { seed: u64, scale: Scale, par_days: Int, tale: Story, traced: Bead }
+pub data Telling {
+  seed: u64,
+  scale: Scale,
+  par_days: Int,
+  tale: Story,
+  traced: Bead,
+  advice: Advice? = none,  // only a hint has any
+}
 
 pub fn Telling.heading(self) -> Text {
   "Mound {@seed}, {@scale.name}. Par is {@par_days.with_noun("day", "days")}."
@@ -41,6 +49,29 @@ pub fn describe_move(move: Move) -> Text {
   }
 }
 
+// The first line of advice.
+pub fn Telling.outlook(self, advice: Advice) -> Text {
+  if advice.turns_left() == 0 { return "The mound is won." }
+  turns = advice.turns_left().with_noun("more turn")
+  over_par = advice.best_days() - @par_days
+  if over_par == 0 { return "Par is still in reach, in {turns}." }
+  "The best win left is {over_par.with_commas()} over par, in {turns}."
+}
+
+pub fn describe_cost(days: Int) -> Text { "cost {days.with_noun("day")}" }
+
+fn Telling.standing(self, advice: Advice) -> Text {
+  var lines: List<Text> = [@outlook(advice)]
+  for index, turn in @tale.turns {
+    cost = advice.cost_of(index)
+    if cost > 0 {
+      lines.push("{turn.title()}: {write_move(turn.move)} {describe_cost(cost)}.")
+    }
+  }
+
+  lines.join("\n")
+}
+
 pub fn Telling.text(self) -> Text {
   breath = @tale.mound.breath.with_noun("pocket", "pockets")
   var paragraphs: List<Text> = [
@@ -64,6 +95,8 @@ pub fn Telling.text(self) -> Text {
     moves = turns.map(turn => write_move(turn.move)).join(" ")
     paragraphs.push("{@verdict()}\n{@detour()}\nMoves: {moves}")
   }
+
+  if @advice is some(advice) { paragraphs.push(@standing(advice)) }
 
   paragraphs.join("\n\n")
 }

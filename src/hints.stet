@@ -1,0 +1,40 @@
+// What a hint tells the player about a game.
+import ./game { Position, can_be_won }
+import ./solver { Solver }
+import ./story { Story }
+
+pub data Advice {
+  turns_to_win: List<Size>,  // the shortest win's length at the start, and then after each turn
+}
+
+pub fn advise(tale: Story) -> Advice {
+  proved require can_be_won(tale.mound, tale.start.position)
+
+  var search = Solver(tale.mound, tale.start.position.beads), turns_to_win = List<Size>()
+  for turns in 0..tale.turns.size + 1 {
+    turns_to_win.push(turns_needed(edit search, tale.at(turns).position))
+  }
+
+  Advice { turns_to_win }
+}
+
+fn turns_needed(edit search: Solver, position: Position) -> Size {
+  proved require search.ending.covers(position) and can_be_won(search.ending.mound, position)
+
+  answer = search.solve(position) else panic("the solver finds a win if there is one")
+  answer.size
+}
+
+// The days that a move loses, given the turns that were needed before it and are needed after it.
+fn days_lost(before: Size, after: Size) -> Int { (1 + after - before) / 2 }
+
+// It's 0 if the mound is won.
+pub fn Advice.turns_left(self) -> Size { @turns_to_win[@turns_to_win.size - 1] }
+
+// How many days the best win that's left takes, counting from the first dawn.
+pub fn Advice.best_days(self) -> Int { (@turns_to_win.size - 1 + @turns_left()) / 2 }
+
+// The days by which the player's move with this index put off the earliest win.
+pub fn Advice.cost_of(self, turn: Int) -> Int {
+  days_lost(@turns_to_win[turn], @turns_to_win[turn + 1])
+}
