@@ -2,10 +2,10 @@
 import cli
 import io
 import system
-import ./hints { advise }
 import ./art/storyboard
 import ./game { Move }
 import ./growing { Scale }
+import ./hints { advise }
 import ./notation { read_move, write_move }
 import ./report { Telling }
 import ./solver

@@ -188,3 +188,11 @@ test "hint fails as play does" with scenarios {
     expect outcome.exit_code == exit_code and outcome.stdout == ""
   })
 }
+
+test "a hint lists the moves, and what each stirs" with scenarios {
+  with_tool(() => {
+    expect advice_on("7 -s small")[1..]
+      == ["You can play:\nwait  stirs F1, D1\nb-a   stirs F1, D1\nb-c   stirs D1"]
+    expect advice_on("5")[1].lines()[1] == "wait  stirs only stale air"
+  })
+}

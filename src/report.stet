@@ -1,7 +1,7 @@
 // What the commands say, in words. The storyboard's captions use the same ones.
-import ./hints { Advice }
 import ./game { Move }
 import ./growing { Scale }
+import ./hints { Advice, Offer }
 import ./notation { vent_name, write_move }
 import ./story { Bead, Story }
 import ./text_map
@@ -31,9 +31,11 @@ pub fn Telling.verdict(self) -> Text {
   "The queen breathes easy after {days.with_noun("day", "days")}, {score}."
 }
 
-pub fn Telling.traced_name(self) -> Text {
-  @tale.name_of(@traced) else panic("only a named bead is traced")
+fn Telling.name_of(self, bead: Bead) -> Text {
+  @tale.name_of(bead) else panic("only a named bead is traced or listed")
 }
+
+pub fn Telling.traced_name(self) -> Text { @name_of(@traced) }
 
 pub fn Telling.detour(self) -> Text {
   detour = @tale.detour(@traced)
@@ -72,6 +74,12 @@ fn Telling.standing(self, advice: Advice) -> Text {
   lines.join("\n")
 }
 
+fn Telling.describe_offer(self, offer: Offer) -> Text {
+  names = offer.stirs.map(stir => @name_of(stir.bead) + if stir.is_home { " (home)" } else { "" })
+  stirred: Text = if names.is_empty() { "only stale air" } else { names.join(", ") }
+  "{write_move(offer.move).pad_end(6)}stirs {stirred}"
+}
+
 pub fn Telling.text(self) -> Text {
   breath = @tale.mound.breath.with_noun("pocket", "pockets")
   var paragraphs: List<Text> = [
@@ -96,7 +104,11 @@ pub fn Telling.text(self) -> Text {
     paragraphs.push("{@verdict()}\n{@detour()}\nMoves: {moves}")
   }
 
-  if @advice is some(advice) { paragraphs.push(@standing(advice)) }
+  if @advice is some(advice) {
+    paragraphs.push(@standing(advice))
+    offers = advice.offers.map(offer => @describe_offer(offer)).join("\n")
+    if not offers.is_empty() { paragraphs.push("You can play:\n{offers}") }
+  }
 
   paragraphs.join("\n\n")
 }
