@@ -5,7 +5,7 @@ import system
 import ./art/storyboard
 import ./game { Move }
 import ./growing { Scale }
-import ./hints { advise }
+import ./hints { Level, advise }
 import ./notation { read_move, write_move }
 import ./report { Telling }
 import ./solver
@@ -17,8 +17,9 @@ data Options {
   size: Scale = :medium,  // how big a mound to grow
   trace: Text?,  // the bead to follow, such as F1 (the one with the longest detour by default)
   out: cli.File?,  // save a storyboard here, as SVG
+  level: Level?,  // how much a hint gives away (1 by default)
   command: Command,
-}
+} where level is none or command is :hint(_, _), "--level is only for hint"
 
 type Command =
   | grow(seed: u64)                      // show the mound that this number grows
@@ -111,7 +112,12 @@ fn tell(options: Options) -> Telling {
   }
 
   traced = bead_to_trace(tale, options.trace)
-  advice = if options.command is :hint(_, _) { some(advise(tale)) } else { none }
+  advice = if options.command is :hint(_, _) {
+    some(advise(tale, options.level else 1))
+  } else {
+    none
+  }
+
   Telling { seed, scale: options.size, par_days: puzzle.par_days(), tale, traced, advice }
 }
 

@@ -183,7 +183,7 @@ test "hint fails as play does" with scenarios {
   with_tool(() => {
     (arguments, exit_code) =
       each(("1 b-a a-z", 1), ("1 bc", 2), ("1 --trace F3", 2), ("1 -o missing/board.svg", 3))
-    outcome = run_command("hint {arguments}")
+    outcome = run_command("hint {arguments} --level {each(1, 3)}")
     expect outcome == run_command("play {arguments}")
     expect outcome.exit_code == exit_code and outcome.stdout == ""
   })
@@ -194,5 +194,124 @@ test "a hint lists the moves, and what each stirs" with scenarios {
     expect advice_on("7 -s small")[1..]
       == ["You can play:\nwait  stirs F1, D1\nb-a   stirs F1, D1\nb-c   stirs D1"]
     expect advice_on("5")[1].lines()[1] == "wait  stirs only stale air"
+  })
+}
+
+test "level 2 names the plug to lift" with scenarios {
+  with_tool(() => {
+    advice = advice_on("308 a-c c-b f-c c-a b-c wait", "--level 2")
+    expect advice.join("\n\n") == """
+      The best win left is 3 over par, in 8 more turns.
+      Day 2: f-c cost 2 days.
+      Day 3: b-c cost 1 day.
+
+      You can play:
+      wait  stirs F1, F2, D1
+      a-b   stirs F1, F2, D1, D2
+      a-d   stirs D2
+      a-e   stirs F1, F2, D1
+      a-f   stirs D2
+      c-b   stirs F1, D1, D2
+      c-d   stirs F1, D1, D2
+      c-e   stirs F1, F2, D1
+      c-f   stirs F1, F2, D2
+
+      Lift the plug at a.
+      """
+  })
+}
+
+test "level 3 gives every move's cost, and names both vents" with scenarios {
+  with_tool(() => {
+    advice = advice_on("3 --size large wait c-a a-f f-a h-b a-e b-f", "--level 3")
+    expect advice.join("\n\n") == """
+      Par is still in reach, in 1 more turn.
+
+      You can play:
+      wait  +1 day   stirs D1, D2
+      e-a   +1 day   stirs D1, D2
+      e-b   +1 day   stirs D1, D2
+      e-c   +2 days  stirs D2
+      e-d   +1 day   stirs D1, D2
+      e-h   +1 day   stirs D1, D2
+      f-a   best     stirs F1 (home), F2 (home), D1 (home), D2 (home)
+      f-b   +1 day   stirs F1 (home), F2 (home)
+      f-c   +1 day   stirs F1 (home), F2 (home)
+      f-d   +1 day   stirs F1 (home), F2 (home)
+      f-i   +1 day   stirs D1, D2
+      g-a   +1 day   stirs F1 (home), F2 (home)
+      g-b   +2 days  stirs F1 (home), F2 (home), D1, D2
+      g-c   +1 day   stirs F1 (home), F2 (home)
+      g-d   +1 day   stirs F1 (home), F2 (home)
+      g-h   +1 day   stirs D1, D2
+      g-i   +1 day   stirs D1, D2
+
+      Carry the plug from f to a.
+      """
+  })
+}
+
+test "several moves may be best, and the nudge is for the first" with scenarios {
+  with_tool(() => {
+    advice = advice_on("1", "--level 3")
+    expect advice.join("\n\n") == """
+      Par is still in reach, in 8 more turns.
+
+      You can play:
+      wait  best     stirs D2
+      b-a   best     stirs D2
+      b-e   +1 day   stirs F1, F2
+      b-f   +1 day   stirs F1, F2
+      d-a   +1 day   stirs D2
+      d-c   best     stirs D2
+      d-e   +1 day   stirs F1, F2, D1 (home), D2 (home)
+      d-f   +1 day   stirs F1, F2, D1 (home), D2 (home)
+
+      Let the termites rest.
+      """
+  })
+}
+
+test "after a win, even level 3 only says what the moves cost" with scenarios {
+  with_tool(() => {
+    advice = advice_on("7 --size small wait wait b-c c-a a-c c-b", "--level 3")
+    expect advice.join("\n\n") == """
+      The mound is won.
+      Day 1: wait cost 1 day.
+      """
+  })
+}
+
+test "level 2 says when to wait" with scenarios {
+  with_tool(() => {
+    advice = advice_on("7 --size small b-c c-a a-c c-b wait", "--level 2")
+    expect advice.join("\n\n") == """
+      The best win left is 1 over par, in 1 more turn.
+      Day 3: wait cost 1 day.
+
+      You can play:
+      wait  stirs F1 (home)
+      b-a   stirs F1 (home), D1
+      b-c   stirs D1
+
+      Let the termites rest.
+      """
+  })
+}
+
+test "--level is 1 by default, goes up to 3, and is only for hint" with scenarios {
+  with_tool(() => {
+    expect run_command("--level 1 hint 7 -s small") == run_command("hint 7 -s small")
+    outcome = run_command(
+      each(
+        "hint 1 --level 0",
+        "hint 1 --level 4",
+        "hint 1 --level two",
+        "grow 1 --level 1",
+        "play 1 a-z --level 1",
+        "solve 1 --level 3",
+      )
+    )
+    expect outcome.exit_code == 2 and outcome.stdout == "" and outcome.stderr.contains("level")
   })
 }

@@ -1,7 +1,7 @@
 // What the commands say, in words. The storyboard's captions use the same ones.
 import ./game { Move }
 import ./growing { Scale }
-import ./hints { Advice, Offer }
+import ./hints { Advice, Nudge, Offer }
 import ./notation { vent_name, write_move }
 import ./story { Bead, Story }
 import ./text_map
@@ -77,7 +77,21 @@ fn Telling.standing(self, advice: Advice) -> Text {
 fn Telling.describe_offer(self, offer: Offer) -> Text {
   names = offer.stirs.map(stir => @name_of(stir.bead) + if stir.is_home { " (home)" } else { "" })
   stirred: Text = if names.is_empty() { "only stale air" } else { names.join(", ") }
-  "{write_move(offer.move).pad_end(6)}stirs {stirred}"
+  cost: Text = match offer.cost {
+    none => ""
+    some(0) => "best".pad_end(9)
+    some(days) => "+{days.with_noun("day")}".pad_end(9)
+  }
+
+  "{write_move(offer.move).pad_end(6)}{cost}stirs {stirred}"
+}
+
+fn describe_nudge(nudge: Nudge) -> Text {
+  match nudge {
+    :rest => "Let the termites rest."
+    :lift(from) => "Lift the plug at {vent_name(from)}."
+    :carry(from, to) => "Carry the plug from {vent_name(from)} to {vent_name(to)}."
+  }
 }
 
 pub fn Telling.text(self) -> Text {
@@ -108,6 +122,7 @@ pub fn Telling.text(self) -> Text {
     paragraphs.push(@standing(advice))
     offers = advice.offers.map(offer => @describe_offer(offer)).join("\n")
     if not offers.is_empty() { paragraphs.push("You can play:\n{offers}") }
+    if advice.nudge is some(nudge) { paragraphs.push(describe_nudge(nudge)) }
   }
 
   paragraphs.join("\n\n")
