@@ -3,9 +3,9 @@
 
 Usage: large.py [FIRST_SEED LAST_SEED GAMES_ON_EACH]
 
-Each mound is grown, and each of its random games is solved after a dozen moves and after sixty. It
-fails if a run on one of mounds 100 to 199 takes 3 seconds of processor time or 250 MB. Other seeds
-have no limit.
+Each mound is grown, and each of its random games is solved and given a level 3 hint, after a dozen
+moves and after sixty. It fails if a run on one of mounds 100 to 199 takes 250 MB, or 3 seconds of
+processor time, or 5 for a hint. Other seeds have no limit.
 
 A child's memory never reads lower than this script's own, about 15 MB. Use time(1) to see below that.
 """
@@ -28,7 +28,8 @@ def measure(*words):
     code, printed, seconds, megabytes = run(*words)
     command = " ".join(words)
     assert code == 0, f"{command}: {printed}"
-    if 100 <= int(words[1]) <= 199 and (seconds >= 3 or megabytes >= 250):
+    limit = 5 if words[0] == "hint" else 3
+    if 100 <= int(words[1]) <= 199 and (seconds >= limit or megabytes >= 250):
         sys.exit(f"{command} took {seconds:.1f} s and {megabytes:.0f} MB")
     runs.append((seconds, megabytes, command))
     return printed
@@ -63,8 +64,9 @@ for seed in map(str, range(first, last + 1)):
         moves = random_moves(seed, game, drawn_map, 60)
         for count in 12, 60:
             assert "The queen breathes easy" in measure("solve", seed, *moves[:count])
+            measure("hint", seed, *moves[:count], "--level", "3")
 
-for verb in "grow", "solve":
+for verb in "grow", "solve", "hint":
     some = sorted(one for one in runs if one[2].startswith(verb))
     typical, slowest, largest = some[len(some) // 2], some[-1], max(some, key=lambda one: one[1])
     for title, (seconds, megabytes, command) in ("median", typical), ("slowest", slowest), ("largest", largest):

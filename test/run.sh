@@ -22,3 +22,8 @@ done
 "$PROGRAM" solve 1 $(yes wait | head -n 2000) -o long.svg > long.txt
 grep -q '1,000 over par' long.txt
 test "$(grep -c 'class="panel"' long.svg)" = 2010
+
+# Each of those days cost one.
+"$PROGRAM" hint 1 $(yes wait | head -n 2000) --level 3 -o long.svg > long.txt
+grep -qx 'The best win left is 1,000 over par, in 8 more turns.' long.txt
+test "$(grep -c ': wait cost 1 day' long.txt)" = 1000

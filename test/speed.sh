@@ -27,5 +27,10 @@ mine="$mine e-h b-d c-g g-f f-b b-f h-g d-c g-h h-e c-g g-c f-g g-f wait c-a f-g
 quickly solve 139 $mine
 grep -qx "Moves: $mine wait a-e e-a a-e e-a a-e e-a a-e f-a g-b a-f e-a a-g g-c f-h h-a" told.txt
 
+# A hint solves each of that game's positions, and each that's one move further on.
+quickly hint 139 $mine --level 3
+grep -qx 'The best win left is 34 over par, in 16 more turns.' told.txt
+grep -qx 'Let the termites rest.' told.txt
+
 # This draws games of its own, and limits their memory too. Run by hand, it tries 1,000 mounds.
 "$(dirname "$0")/../slow/large.py" 130 139 3
