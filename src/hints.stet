@@ -1,8 +1,11 @@
 // What a hint tells the player about a game.
-import ./choices { choices_from }
-import ./game { Move, Position, Vent, can_be_won }
+import ./choices { Choice, are_choices, choices_from, choices_keep_the_rules }
+import ./game { Mound, Move, Position, Vent, can_be_won }
+import ./growing
 import ./solver { Solver }
 import ./story { Bead, Story }
+
+part proofs/hints
 
 // How much a hint gives away.
 pub type Level = Int where 1 <= it <= 3
@@ -25,9 +28,40 @@ pub data Advice {
 
 pub fn advise(tale: Story, level: Level) -> Advice {
   proved require can_be_won(tale.mound, tale.start.position)
+  claim measures(tale, result.turns_to_win)
+  claim if tale.is_won() { result.offers.is_empty() and result.nudge is none }
+  claim if not tale.is_won() {
+    are_the_moves(tale.mound, tale.latest().position, result.offers)
+  }
+
+  // Level 3 gives every move's cost, and the others give none.
+  claim every offer in result.offers { (offer.cost is not none) == (level == 3) }
+  claim every offer in result.offers {
+    is_fair(tale.mound, tale.latest().position, result.turns_left(), offer)
+  }
+
+  claim if level > 1 and not tale.is_won() {
+    result.nudge is some(nudge) and any answer: List<Move> {
+      growing.is_shortest_win(tale.mound, tale.latest().position, answer)
+        and answer.first() is some(move)
+        and points_to(nudge, move)
+    }
+  }
+
+  // Level 1 recommends nothing, and level 2 never says where the plug goes. Level 3 does.
+  claim if level == 1 { result.nudge is none }
+  claim if result.nudge is some(:carry(_, _)) { level == 3 }
+  claim if result.nudge is some(:lift(_)) { level == 2 }
 
   var search = Solver(tale.mound, tale.start.position.beads), turns_to_win = List<Size>()
   for turns in 0..tale.turns.size + 1 {
+    invariant identical(search.ending.mound, tale.mound)
+      and search.ending.beads == tale.start.position.beads
+    invariant turns_to_win.size == turns
+    invariant every at, needed in turns_to_win { takes(tale.mound, tale.at(at).position, needed) }
+    invariant turns > tale.turns.size or search.ending.covers(tale.at(turns).position)
+    invariant turns == 0 or search.ending.covers(tale.at(turns - 1).position)
+
     turns_to_win.push(shortest_win(edit search, tale.at(turns).position).size)
   }
 
@@ -35,19 +69,41 @@ pub fn advise(tale: Story, level: Level) -> Advice {
 
   answer = shortest_win(edit search, tale.latest().position)
   var offers = List<Offer>()
-  for choice in choices_from(tale.mound, tale.latest().position.is_plugged) {
-    var sequel = copy tale
-    sequel.play(choice.move) catch _ { panic("every choice is allowed") }
-    cost = if level == 3 {
-      some(days_lost(answer.size, shortest_win(edit search, sequel.latest().position).size))
-    } else {
-      none
+  allowed = choices_from(tale.mound, tale.latest().position.is_plugged)
+  for at, choice in allowed {
+    invariant identical(search.ending.mound, tale.mound)
+      and search.ending.beads == tale.start.position.beads
+    invariant offers.size == at and every done, offer in offers { offer.move == allowed[done].move }
+    invariant every offer in offers { (offer.cost is not none) == (level == 3) }
+    invariant every offer in offers {
+      is_fair(tale.mound, tale.latest().position, answer.size, offer)
     }
 
-    offers.push(Offer { move: choice.move, stirs: last_stirs(sequel), cost })
+    offers.push(offer_of(edit search, tale, choice.move, answer.size, level))
   }
 
+  proof choices_are_the_moves(tale.mound, tale.latest().position, allowed, offers)
   Advice { turns_to_win, offers, nudge: nudge_toward(answer[0], level) }
+}
+
+// `turns_left` is the length of the shortest win before the move.
+fn offer_of(edit search: Solver, tale: Story, move: Move, turns_left: Size, level: Level) -> Offer {
+  proved require identical(search.ending.mound, tale.mound)
+  proved require search.ending.covers(tale.latest().position)
+  proved require can_be_won(tale.mound, tale.start.position)
+  proved require takes(tale.mound, tale.latest().position, turns_left)
+  claim identical(search.ending.mound, tale.mound)
+    and search.ending.beads == old search.ending.beads
+  claim result.move == move and (result.cost is not none) == (level == 3)
+  claim is_fair(tale.mound, tale.latest().position, turns_left, result)
+
+  var sequel = copy tale
+  sequel.play(move) catch _ { panic("every choice is allowed") }
+  stirs = last_stirs(sequel)
+  if level < 3 { return Offer { move, stirs, cost: none } }
+  turns_after = shortest_win(edit search, sequel.latest().position).size
+  proof a_move_loses_whole_days(tale.mound, tale.latest().position, move, turns_left, turns_after)
+  Offer { move, stirs, cost: days_lost(turns_left, turns_after) }
 }
 
 fn nudge_toward(move: Move, level: Level) -> Nudge? {
@@ -68,6 +124,10 @@ fn last_stirs(tale: Story) -> List<Stir> {
 
 fn shortest_win(edit search: Solver, position: Position) -> List<Move> {
   proved require search.ending.covers(position) and can_be_won(search.ending.mound, position)
+  claim identical(search.ending.mound, old search.ending.mound)
+  claim search.ending.beads == old search.ending.beads
+  claim growing.is_shortest_win(search.ending.mound, position, result)
+  claim takes(search.ending.mound, position, result.size)
 
   search.solve(position) else panic("the solver finds a win if there is one")
 }

@@ -99,6 +99,23 @@ fn tell(options: Options) -> Telling {
     }
   }
 
+  // Only a hint has advice, and its moves' costs add up to the days that the best win is over par.
+  claim if succeeds {
+    (result.advice is not none) == (options.command is :hint(_, _))
+  }
+
+  claim if succeeds and result.advice is some(given) {
+    hints.measures(result.tale, given.turns_to_win)
+      and hints.total_cost(given, result.tale.turns.size) == given.best_days() - result.par_days
+  }
+
+  // Nobody is told more than they asked for.
+  claim if succeeds and result.advice is some(given) and options.level != 3 {
+    given.offers.all(offer => offer.cost is none)
+      and given.nudge is not some(:carry(_, _))
+      and (options.level == 2 or given.nudge is none)
+  }
+
   (seed, moves) = match options.command {
     :grow(seed) => (seed, List<Move>())
     :play(seed, words) | :solve(seed, words) | :hint(seed, words) => (seed, read_moves(words))
@@ -116,6 +133,10 @@ fn tell(options: Options) -> Telling {
     some(advise(tale, options.level else 1))
   } else {
     none
+  }
+
+  if advice is some(given) {
+    proof hints.costs_add_up(tale, given, tale.turns.size)
   }
 
   Telling { seed, scale: options.size, par_days: puzzle.par_days(), tale, traced, advice }

@@ -84,7 +84,7 @@ proof fn the_first_move_decides(
   }
 }
 
-proof fn days_and_nights_alternate(mound: Mound, start: Position, moves: [Move]) {
+pub proof fn days_and_nights_alternate(mound: Mound, start: Position, moves: [Move]) {
   claim if played(mound, start, moves) is some(end) {
     (end.phase == start.phase) == (moves.size % 2 == 0)
   }
