@@ -16,9 +16,10 @@ table Sky | colour: Str | glow: Str {
   night   | "#2a3170"   | "#414a96"
 }
 
+// A damp bead is dark against the garden's green, and has a pale rim against the dark tunnels.
 table colour_of(air: Air) -> Str {
   :fresh => "#8fe6ff"
-  :damp  => "#86cf45"
+  :damp  => "#14267d"
   :stale => "#b3a398"
 }
 
@@ -94,11 +95,14 @@ fn vents(tale: Story, plan: Plan, is_plugged: [Bool]) -> Html {
 fn bead_at(tale: Story, bead: Bead, here: Point) -> Html {
   air = tale.air_of(bead)
   scale = if air is :stale { 0.9 } else { 1.15 }
-  stamp("bead", here, F64(bead.home * 137 % 360), scale, colour_of(air))
+  angle = F64(bead.home * 137 % 360)
+  rim: Html = if air is :damp { stamp("rim", here, angle, scale) } else { "" }
+  "{rim}{stamp("bead", here, angle, scale, colour_of(air))}"
 }
 
 fn name_at(tale: Story, bead: Bead, here: Point) -> Html {
-  if tale.name_of(bead) is some(name) { label(name, here, 16, ink) } else { "" }
+  name = tale.name_of(bead) else return ""
+  label(name, here, 16, if tale.air_of(bead) is :damp { "#fff" } else { ink })
 }
 
 fn beads(tale: Story, plan: Plan, snapshot: Snapshot, traced: Bead) -> Html {

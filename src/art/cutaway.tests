@@ -6,7 +6,7 @@ const pink = "#ff4fa3"
 
 table paint(initial: u8) -> Str {
   'F'  => "#8fe6ff"
-  'D'  => "#86cf45"
+  'D'  => "#14267d"
   else => "#b3a398"
 }
 
@@ -97,5 +97,28 @@ test "each vent has its letter, and the plugs that aren't being carried are in p
       has_plug = panel.figures("plug").any(plug => plug.point().distance(middle) < 0.2)
       expect has_plug == (before.is_plugged[vent] and after.is_plugged[vent])
     }
+  }
+}
+
+// The luminance of a colour, with the allowance for glare that WCAG's contrast ratio makes.
+fn brightness(colour: Str) -> F64 {
+  var total = 0.05
+  for at, weight in [0.2126, 0.7152, 0.0722] {
+    channel = colour[1 + 2 * at..3 + 2 * at].parse_digits(16) else panic("it's written as #rrggbb")
+    total += weight * (F64(channel) / 255.0).pow(2.2)
+  }
+
+  total
+}
+
+test "a damp bead stands out in the garden, and so does its name on it" {
+  board = reading.board(213, :medium, 0, true)
+  won = board.panels[board.panels.size - 2]
+  for pocket in board.telling.tale.mound.garden {
+    here = board.plan.pockets[pocket].text()
+    [.., bed] = board.heading.elements.filter(it => it.place() == here) else panic("it has a bed")
+    [.., rim, bead, name] = won.elements.filter(it => it.place() == here) else panic("it's filled")
+    expect brightness(bed.attribute("fill")) > 4.5 * brightness(bead.attribute("fill"))
+    expect rim.attribute("href") == "#rim" and name.attribute("fill") == "#fff"
   }
 }

@@ -55,6 +55,7 @@
   <use href="#lump" fill="url(#gloss)"/>
   <use href="#thumb" transform="scale(.58)"/>
 </g>
+<use id="rim" href="#lump" transform="scale(1.16)" fill="#fffaf0"/>
 <g id="plug">
   <path id="bung" d="M-12-18Q0-23 12-18Q15 0 9 19Q0 22-9 19Q-15 0-12-18Z" fill="#e23b2b"/>
   <use href="#bung" fill="url(#gloss)"/>

@@ -16,7 +16,7 @@ fn figure_at(panel: Str, figure: Str, point: Point) -> Text? {
 
 table paint(air: Air) -> Str {
   :fresh => "#8fe6ff"
-  :damp  => "#86cf45"
+  :damp  => "#14267d"
   :stale => "#b3a398"
 }
 
