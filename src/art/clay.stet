@@ -8,6 +8,9 @@ pub const materials: Html = embed "materials.svg"
 pub const width = 560
 pub const height = 640
 
+// The size of a named bead, which its name fits inside.
+pub const bead_radius = 17
+
 pub data Point { x: F64, y: F64 }
 
 pub fn Point.shifted(self, x: F64, y: F64) -> Point { Point { x: @x + x, y: @y + y } }

@@ -105,6 +105,11 @@ fn name_at(tale: Story, bead: Bead, here: Point) -> Html {
   label(name, here, 16, if tale.air_of(bead) is :damp { "#fff" } else { ink })
 }
 
+// Where the beads that have names are.
+fn named_spots(tale: Story, plan: Plan, snapshot: Snapshot) -> List<Point> {
+  tale.named_beads().map(bead => plan.pockets[story.pocket_of(snapshot.beads, bead)])
+}
+
 fn beads(tale: Story, plan: Plan, snapshot: Snapshot, traced: Bead) -> Html {
   var pieces = List<Html>()
   for pocket, bead in snapshot.beads {
@@ -137,11 +142,11 @@ fn scenery(tale: Story, plan: Plan, sky: Sky) -> Html {
 pub fn of_turn(tale: Story, plan: Plan, traced: Bead, index: Int) -> Html {
   (before, turn) = (tale.at(index), tale.turns[index])
   var is_plugged = copy before.position.is_plugged
-  workers = match turn.move {
-    :wait => termites.napping(tale.mound, plan)
+  (footprints, workers) = match turn.move {
+    :wait => (Html.join([]), termites.napping(tale.mound, plan))
     :carry(from, to) => {
       is_plugged[from] = false
-      termites.lugging(tale.mound, plan, from, to)
+      termites.lugging(tale.mound, plan, named_spots(tale, plan, before), from, to)
     }
   }
 
@@ -149,6 +154,7 @@ pub fn of_turn(tale: Story, plan: Plan, traced: Bead, index: Int) -> Html {
     scenery(tale, plan, if turn.phase is :day { :day } else { :night }),
     draught(tale, plan, turn.after.ring, turn.phase),
     thread.next_leg(tale, plan, traced, index),
+    footprints,
     beads(tale, plan, before, traced),
     vents(tale, plan, is_plugged),
     workers,

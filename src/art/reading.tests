@@ -128,6 +128,16 @@ pub fn Element.heads(self, from: Point, to: Point) -> Bool {
   (to.x - from.x) * angle.cos() + (to.y - from.y) * angle.sin() > 0.999 * from.distance(to)
 }
 
+// Where a point of the figure is drawn, once it's been scaled, turned and moved.
+pub fn Element.applied_to(self, point: Point) -> Point {
+  scales = @between("scale(", ")").words().filter_map(word => word.to_float())
+  angle = @between("rotate(", ")").to_float() else 0.0
+  origin = if @place().is_empty() { Point { x: 0.0, y: 0.0 } } else { @point() }
+  origin
+    .stepped(angle, point.x * scales[0])
+    .stepped(angle + 90.0, point.y * scales[scales.size - 1])
+}
+
 pub fn Picture.figures(self, name: Str) -> List<Element> {
   @elements.filter(element => element.attribute("href") == "#{name}")
 }
@@ -156,6 +166,17 @@ pub fn Picture.discs_of(self, colour: Str) -> List<Text> {
 
 pub fn Picture.labels(self) -> List<Element> {
   @elements.filter(element => element.source.starts_with("text "))
+}
+
+pub fn Picture.bead_names(self) -> List<Element> {
+  @labels().filter(label => label.words() is "F1" | "F2" | "D1" | "D2")
+}
+
+// How far the point is from a label's letters.
+pub fn Element.gap_to(self, point: Point) -> F64 {
+  across = (point.x - @point().x).abs() - @reach().x
+  down = (point.y - @point().y).abs() - @reach().y
+  max(across, 0.0).hypot(max(down, 0.0))
 }
 
 // The labels that are on top of this point.

@@ -220,7 +220,7 @@ test "a day's number isn't hidden by another's, when a bead keeps to one small l
   }
 }
 
-// On night 4, the crew has nowhere to stand but beside F1.
+// On night 4, the crew's way leads past F1.
 test "a bead's name isn't hidden by the termites" {
   elements = board_of(solved(213, :medium, [])).panels[7].elements
   crew = elements.find_where(it => it.attribute("href") == "#crew") else panic("a plug is carried")

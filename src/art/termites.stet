@@ -4,8 +4,16 @@ import ../game { Mound, Vent }
 import ./clay { Point, curve, rolled, stamp }
 import ./model { Plan }
 
-// Where the crew is caught on its way: clear of the beads and vents, but not far off its course.
-fn resting_place(mound: Mound, plan: Plan, from: Point, to: Point) -> Point {
+// How far the point is from a crew that's at this spot, or from the plug on their backs.
+fn gap_to_crew(spot: Point, point: Point) -> F64 {
+  across = (point.x - spot.x).abs() - 47.0
+  down = max(spot.y - 17.0 - point.y, point.y - spot.y - 35.0)
+  max(across, 0.0).hypot(max(down, 0.0))
+}
+
+// Where the crew is caught on its way. It's never on one of the `named` beads, and it keeps clear
+// of the others and the vents if that isn't far off its course.
+fn resting_place(mound: Mound, plan: Plan, named: [Point], from: Point, to: Point) -> Point {
   obstacles = plan.pockets + mound.tunnels.vents.map(vent => plan.middle(vent))
   var spots = List<Point>()
   for row in 1..plan.rows.size {
@@ -17,17 +25,19 @@ fn resting_place(mound: Mound, plan: Plan, from: Point, to: Point) -> Point {
     }
   }
 
+  spots.retain(spot => named.all(bead => gap_to_crew(spot, bead) > F64(clay.bead_radius)))
   spots.min_by(spot => {
     crowding = obstacles.sum(obstacle => max(56.0 - obstacle.distance(spot), 0.0))
     10.0 * crowding + from.distance(spot).hypot(spot.distance(to))
-  }) else panic("a mound has several rows")
+  }) else panic("a few named beads can't fill a mound")
 }
 
 // A plug on its way between two vents, with footprints to show where from and where to.
-pub fn lugging(mound: Mound, plan: Plan, from: Vent, to: Vent) -> Html {
+// Returns the footprints, which go under the beads, and then the rest.
+pub fn lugging(mound: Mound, plan: Plan, named: [Point], from: Vent, to: Vent) -> (Html, Html) {
   socket = mound.tunnels.vents[to]
   (start, end) = (plan.middle(mound.tunnels.vents[from]), plan.middle(socket))
-  spot = resting_place(mound, plan, start, end)
+  spot = resting_place(mound, plan, named, start, end)
   footprints: Html = """
     <path d='{curve([start, spot, end])}' fill='none' stroke='#c4231a' stroke-width='5'
       stroke-dasharray='1 10'/>
@@ -39,12 +49,12 @@ pub fn lugging(mound: Mound, plan: Plan, from: Vent, to: Vent) -> Html {
     <g transform='translate({spot.text()}) scale({facing} 1)'><use href='#crew' transform='scale(1.2)'/></g>
     """
 
-  rolled([
-    footprints,
+  workers = rolled([
     stamp("socket", end, plan.bearing(socket)),
     crew,
     stamp("plug", spot.shifted(0.0, -1.0), 90.0 - 8.0 * F64(facing)),
   ])
+  (rolled([footprints]), workers)
 }
 
 // The floor on each side of the queen's chamber.
