@@ -100,11 +100,6 @@ fn bead_at(tale: Story, bead: Bead, here: Point) -> Html {
   "{rim}{stamp("bead", here, angle, scale, colour_of(air))}"
 }
 
-fn name_at(tale: Story, bead: Bead, here: Point) -> Html {
-  name = tale.name_of(bead) else return ""
-  label(name, here, 16, if tale.air_of(bead) is :damp { "#fff" } else { ink })
-}
-
 // Where the beads that have names are.
 fn named_spots(tale: Story, plan: Plan, snapshot: Snapshot) -> List<Point> {
   tale.named_beads().map(bead => plan.pockets[story.pocket_of(snapshot.beads, bead)])
@@ -121,15 +116,35 @@ fn beads(tale: Story, plan: Plan, snapshot: Snapshot, traced: Bead) -> Html {
   rolled(pieces)
 }
 
-// The beads' names and the vents' letters. These go on last, so that nothing hides them.
-fn lettering(tale: Story, plan: Plan, snapshot: Snapshot) -> Html {
-  var names = List<Html>(), letters = List<Html>()
-  for pocket, bead in snapshot.beads { names.push(name_at(tale, bead, plan.pockets[pocket])) }
-  for vent, passage in tale.mound.tunnels.vents {
-    letters.push(label(vent_name(vent), plan.middle(passage).shifted(0.0, -1.0), 20, "#fff"))
+// Each name is edged in its bead's colour, so that it can be read where an arrow runs under it.
+fn names(tale: Story, plan: Plan, snapshot: Snapshot) -> Html {
+  var all = List<Html>()
+  for pocket, bead in snapshot.beads {
+    name = tale.name_of(bead) else continue
+    air = tale.air_of(bead)
+    words = label(name, plan.pockets[pocket], 16, if air is :damp { "#fff" } else { ink })
+    all.push(edged([words], colour_of(air)))
   }
 
-  "{names}<g stroke='{ink}' stroke-width='3' paint-order='stroke'>{letters}</g>"
+  Html.join(all)
+}
+
+fn letters(tale: Story, plan: Plan) -> Html {
+  var all = List<Html>()
+  for vent, passage in tale.mound.tunnels.vents {
+    all.push(label(vent_name(vent), plan.middle(passage).shifted(0.0, -1.0), 20, "#fff"))
+  }
+
+  edged(all, ink)
+}
+
+fn edged(labels: [Html], colour: Str) -> Html {
+  "<g stroke='{colour}' stroke-width='3' paint-order='stroke'>{labels}</g>"
+}
+
+// The beads' names and the vents' letters. These go on last, so that nothing hides them.
+fn lettering(tale: Story, plan: Plan, snapshot: Snapshot) -> Html {
+  "{names(tale, plan, snapshot)}{letters(tale, plan)}"
 }
 
 // Draws on top of the figure named "model", which `model.sculpt` makes.
@@ -185,7 +200,7 @@ pub fn of_detour(tale: Story, plan: Plan, traced: Bead) -> Html {
     scenery(tale, plan, last_sky(tale)),
     beads(tale, plan, now, traced),
     vents(tale, plan, now.position.is_plugged),
-    lettering(tale, plan, now),
+    letters(tale, plan),
     "<rect width='{clay.width}' height='{clay.height}' fill='#23122e' opacity='.55'/>",
     rolled([
       stamp("hoop", plan.pockets[traced.home]),
@@ -193,8 +208,8 @@ pub fn of_detour(tale: Story, plan: Plan, traced: Bead) -> Html {
       bead_at(tale, traced, end),
     ]),
     thread.arrows(legs),
-    name_at(tale, traced, end),
-    thread.pins(legs, end),
+    names(tale, plan, now),
+    thread.pins(legs, named_spots(tale, plan, now), end),
   ])
 }
 

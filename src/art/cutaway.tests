@@ -24,8 +24,8 @@ test "every panel has each bead's colour and name in the right pocket, and rings
       copies = if index > turns and name == traced { 2 } else { 1 }
       drawn = panel.figures("bead").filter(bead => bead.place() == here.text())
       expect drawn.map(bead => bead.attribute("fill")) == List.filled(copies, "{paint(name[0])}")
-      names = panel.words_at(here).filter(word => word.to_int() is none)
-      expect names == List.filled(if name == "o" { 0 } else { copies }, name)
+      written = panel.words_at(here).filter(word => word.to_int() is none)
+      expect written == List.filled(if name == "o" { 0 } else { 1 }, name)
       expect panel.discs_of(pink).has(here.text()) == (name == traced)
     }
   }

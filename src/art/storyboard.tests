@@ -220,6 +220,19 @@ test "a day's number isn't hidden by another's, when a bead keeps to one small l
   }
 }
 
+test "in the detour's panel, no pin is on any bead's name, and the names are over the arrows" {
+  set_time_limit(120s)
+  board = if each(true, false) { board_of(solved(213, :medium, [])) } else { each_busy_board() }
+  panel = board.panels[board.panels.size - 1]
+  pins = panel.labels().filter(label => label.words().to_int() is not none)
+  last_arrow = panel.elements.find_last_where(it => it.attribute("href") == "#dart") else return
+  expect panel.bead_names().size == 2 * board.telling.scale.pairs
+  for name in panel.bead_names() {
+    expect pins.all(pin => name.gap_to(pin.point()) > 11.0)
+    expect panel.elements[last_arrow..].has(name)
+  }
+}
+
 // On night 4, the crew's way leads past F1.
 test "a bead's name isn't hidden by the termites" {
   elements = board_of(solved(213, :medium, [])).panels[7].elements

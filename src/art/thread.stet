@@ -8,6 +8,7 @@ import ./model { Plan }
 const pink = "#ff4fa3"
 
 const halo_radius = 24
+const name_radius = 14
 const pin_radius = 11
 const dart_radius = 8
 
@@ -81,10 +82,11 @@ pub fn arrows(legs: [Leg]) -> Html {
 }
 
 // Pins each leg's day on its arrow, at the first spot that's clear of the arrowheads, the other
-// pins and the bead at the journey's `end`. In a long game an arrow may have no such spot, and then
-// it goes without.
-pub fn pins(legs: [Leg], end: Point) -> Html {
+// pins, the `named` beads' names and the halo at the journey's `end`. In a long game an arrow may
+// have no such spot, and then it goes without.
+pub fn pins(legs: [Leg], named: [Point], end: Point) -> Html {
   var taken: List<(Point, Int)> = [(end, halo_radius)], all = List<Html>()
+  for bead in named { taken.push((bead, name_radius)) }
   for leg in legs { taken.push_unique((leg.tip(), dart_radius)) }
   for leg in legs {
     spot = clay.spots_along(leg.points).first_where(it => has_room(it, taken)) else continue
