@@ -177,6 +177,13 @@ pub fn of_turn(tale: Story, plan: Plan, traced: Bead, index: Int) -> Html {
   ])
 }
 
+// Hangs in the sky, across from the sun or the moon, and well above any bead.
+pub fn tag(words: Str, phase: Phase) -> Html {
+  spot = at(if phase is :day { 466.0 } else { 104.0 }, 46.0)
+  writing = clay.fitted_label(words, spot.shifted(7.0, 0.0), 20, "#b3261e", room: 134)
+  "{rolled([stamp("tag", spot)])}{writing}"
+}
+
 // How things stand after the last turn.
 pub fn of_ending(tale: Story, plan: Plan, traced: Bead) -> Html {
   now = tale.latest()

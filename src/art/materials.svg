@@ -120,6 +120,12 @@
   <path d="M12-26H18L12-19H18M22-39H31L22-29H31" fill="none" stroke="#fff" stroke-width="2.4" stroke-linecap="round" stroke-linejoin="round"/>
 </g>
 <path id="socket" d="M-12-18Q0-23 12-18Q15 0 9 19Q0 22-9 19Q-15 0-12-18Z" fill="#e23b2b" fill-opacity=".3" stroke="#ff6a57" stroke-width="3.5" stroke-dasharray="5 5.5"/>
+<g id="tag">
+  <path d="M-62-25Q10-29 76-24Q82 0 76 24Q10 29-62 25L-86 6Q-89 0-86-6Z" fill="#fff3dc"/>
+  <use href="#thumb" transform="translate(54 0) rotate(70)"/>
+  <path d="M-73 0Q-88-18-80-62" fill="none" stroke="#a3401b" stroke-width="5" stroke-linecap="round"/>
+  <circle cx="-73" r="5" fill="#a3401b"/>
+</g>
 <path id="heart" d="M0 9C-16-2-9-14 0-6C9-14 16-2 0 9Z" fill="#ff5f8f"/>
 <path id="dart" d="M9 0L-7-10Q-3 0-7 10Z"/>
 <circle id="hoop" r="24" fill="none" stroke="#ff4fa3" stroke-width="5" stroke-dasharray="4 8.5"/>

@@ -2,6 +2,8 @@
 import random
 import ../game { Move }
 import ../growing { Scale }
+import ../hints { Level }
+import ../notation { read_move }
 import ../plain { Scene }
 import ../report { Telling }
 import ../samples { aimless_game }
@@ -56,6 +58,18 @@ pub fn board_of(telling: Telling) -> Board {
     heading: pictures[0],
     panels: pictures[1..],
   }
+}
+
+// The same game's storyboard, with advice.
+pub fn Board.hinted(self, level: Level) -> Board {
+  board_of(Telling { ..@telling, advice: hints.advise(@telling.tale, level) })
+}
+
+pub fn played(seed: u64, scale: Scale, moves: Str) -> Board {
+  puzzle = growing.grow(seed, scale)
+  var tale = Story(puzzle.mound, puzzle.start)
+  for word in moves.words() { tale.play(read_move(word) else panic("it isn't a move")) }
+  board_of(Telling { seed, scale, par_days: puzzle.par_days(), tale, traced: tale.wanderer() })
 }
 
 // Games that crowd the picture: wins at par, long aimless games, and a bead that goes to and fro.

@@ -1,7 +1,7 @@
 // Lays the pictures out as an SVG file, with a caption under each.
 import markup
 import random
-import ../report { Telling, describe_move }
+import ../report { Telling, describe_cost, describe_move }
 import ./clay { Point, fitted_label }
 import ./cutaway
 import ./model { Plan }
@@ -19,7 +19,11 @@ fn panels(telling: Telling, plan: Plan) -> List<Panel> {
   (tale, traced) = (telling.tale, telling.traced)
   var all = List<Panel>()
   for index, turn in tale.turns {
-    picture = cutaway.of_turn(tale, plan, traced, index)
+    var picture = cutaway.of_turn(tale, plan, traced, index)
+    if telling.advice is some(advice) and advice.cost_of(index) > 0 {
+      picture = "{picture}{cutaway.tag(describe_cost(advice.cost_of(index)), turn.phase)}"
+    }
+
     all.push(Panel { picture, title: turn.title(), caption: describe_move(turn.move) })
   }
 
@@ -34,7 +38,11 @@ fn panels(telling: Telling, plan: Plan) -> List<Panel> {
   all.push(Panel {
     picture: cutaway.of_ending(tale, plan, traced),
     title,
-    caption: telling.verdict(),
+    caption: if telling.advice is some(advice) {
+      telling.outlook(advice)
+    } else {
+      telling.verdict()
+    },
   })
 
   if not tale.turns.is_empty() {

@@ -302,3 +302,35 @@ test "the queen lies under her own pockets, and the fungus grows round the garde
 test "the last row has as few gaps as it can" {
   expect [1, 4, 5, 6, 8, 10, 12, 14].map(columns_for) == [1, 4, 5, 3, 4, 5, 4, 5]
 }
+
+test "a hint's tags and caption say what its words do" {
+  board = reading.played(308, :medium, "a-c c-b f-c c-a b-c wait").hinted(each(1, 2, 3))
+  tags = board.panels.map(panel => {
+    panel.labels().map(label => label.words()).filter(words => words.starts_with("cost")).join(", ")
+  })
+
+  expect tags == ["", "", "cost 2 days", "", "cost 1 day", "", "", ""]
+  expect board.panels[6].labels().last_items(2).map(label => label.words())
+    == ["So far", "The best win left is 3 over par, in 8 more turns."]
+}
+
+test "just the costly moves are tagged, clear of every name, and a hint's words fit" {
+  board = each_board().hinted(1)
+  printed = board.telling.text()
+  for index, panel in board.panels {
+    is_costly =
+      board.telling.tale.turns.get(index) is some(turn) and printed.contains("{turn.title()}: ")
+    expect panel.figures("tag").size == Int(is_costly)
+    expect panel.labels().all(label => is_within(label, 0.0, 560.0))
+    for tag in panel.figures("tag") {
+      words =
+        panel.labels().first_where(it => it.words().starts_with("cost")) else panic("it's blank")
+      expect is_within(words, tag.point().x - 68.0, tag.point().x + 76.0)
+      expect panel.bead_names().all(name => name.gap_to(tag.point()) > 90.0)
+    }
+  }
+
+  [.., caption] =
+    board.panels[board.telling.tale.turns.size].labels() else panic("it has a caption")
+  expect printed.contains("\n\n{caption.words()}") and caption.words() != board.telling.verdict()
+}
