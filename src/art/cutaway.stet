@@ -2,6 +2,7 @@
 import markup
 import ../air { Phase, Ring }
 import ../game { Air }
+import ../hints { Nudge }
 import ../notation { vent_name }
 import ../story { Bead, Snapshot, Story }
 import ./clay { Point, coil, disc, label, rolled, slab, stamp }
@@ -184,15 +185,29 @@ pub fn tag(words: Str, phase: Phase) -> Html {
   "{rolled([stamp("tag", spot)])}{writing}"
 }
 
-// How things stand after the last turn.
-pub fn of_ending(tale: Story, plan: Plan, traced: Bead) -> Html {
+// How things stand after the last turn. A nudge adds termites, but moves no plug.
+pub fn of_ending(tale: Story, plan: Plan, traced: Bead, nudge: Nudge?) -> Html {
   now = tale.latest()
-  workers: Html = if tale.is_won() { termites.dancing(tale.mound, plan) } else { "" }
+  workers: Html = match nudge {
+    none => if tale.is_won() { termites.dancing(tale.mound, plan) } else { "" }
+    some(:rest) => termites.napping(tale.mound, plan)
+    some(:lift(from)) | some(:carry(from, _)) =>
+      termites.gathering(tale.mound, plan, named_spots(tale, plan, now), from)
+  }
+
+  (footprints, socket) = if nudge is some(:carry(from, to)) {
+    termites.pointing(tale.mound, plan, from, to)
+  } else {
+    (Html.join([]), Html.join([]))
+  }
+
   Html.join([
     scenery(tale, plan, last_sky(tale)),
     draught(tale, plan, now.ring, now.position.phase),
+    footprints,
     beads(tale, plan, now, traced),
     vents(tale, plan, now.position.is_plugged),
+    socket,
     workers,
     lettering(tale, plan, now),
   ])

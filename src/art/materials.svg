@@ -115,6 +115,9 @@
   <use href="#termite" transform="translate(15 25) rotate(-6)"/>
   <path d="M-35-8Q-40-2-36-1Q-32-2-35-8M31-3Q27 3 31 4Q35 3 31-3" fill="#bff0ff"/>
 </g>
+<!-- These turn about their middles. The second is the right way up once it's turned to face left. -->
+<use id="gatherer" href="#termite" y="10"/>
+<use id="flipped-gatherer" href="#gatherer" transform="scale(1 -1)"/>
 <g id="sleeper">
   <use href="#termite" transform="translate(0 -15) scale(1 -1)"/>
   <path d="M12-26H18L12-19H18M22-39H31L22-29H31" fill="none" stroke="#fff" stroke-width="2.4" stroke-linecap="round" stroke-linejoin="round"/>

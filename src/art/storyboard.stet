@@ -36,7 +36,7 @@ fn panels(telling: Telling, plan: Plan) -> List<Panel> {
   }
 
   all.push(Panel {
-    picture: cutaway.of_ending(tale, plan, traced),
+    picture: cutaway.of_ending(tale, plan, traced, telling.advice?.nudge),
     title,
     caption: if telling.advice is some(advice) {
       telling.outlook(advice)

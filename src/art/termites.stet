@@ -32,16 +32,19 @@ fn resting_place(mound: Mound, plan: Plan, named: [Point], from: Point, to: Poin
   }) else panic("a few named beads can't fill a mound")
 }
 
+pub fn footprints(way: [Point]) -> Html {
+  dots: Html = """
+    <path d='{curve(way)}' fill='none' stroke='#c4231a' stroke-width='5' stroke-dasharray='1 10'/>
+    """
+  rolled([dots])
+}
+
 // A plug on its way between two vents, with footprints to show where from and where to.
 // Returns the footprints, which go under the beads, and then the rest.
 pub fn lugging(mound: Mound, plan: Plan, named: [Point], from: Vent, to: Vent) -> (Html, Html) {
   socket = mound.tunnels.vents[to]
   (start, end) = (plan.middle(mound.tunnels.vents[from]), plan.middle(socket))
   spot = resting_place(mound, plan, named, start, end)
-  footprints: Html = """
-    <path d='{curve([start, spot, end])}' fill='none' stroke='#c4231a' stroke-width='5'
-      stroke-dasharray='1 10'/>
-    """
 
   // The crew faces the way that it's going.
   facing = if end.x < spot.x { -1 } else { 1 }
@@ -54,7 +57,51 @@ pub fn lugging(mound: Mound, plan: Plan, named: [Point], from: Vent, to: Vent) -
     crew,
     stamp("plug", spot.shifted(0.0, -1.0), 90.0 - 8.0 * F64(facing)),
   ])
-  (rolled([footprints]), workers)
+  (footprints([start, spot, end]), workers)
+}
+
+// Up to four termites round a plug, facing it. They stand where there's most room, and never on one
+// of the `named` beads.
+pub fn gathering(mound: Mound, plan: Plan, named: [Point], vent: Vent) -> Html {
+  var obstacles = mound.tunnels.vents.map(passage => plan.middle(passage)) + plan.pockets
+  plug = obstacles.remove(vent)
+  var free = List.filled_by(36, step => 10 * step), figures = List<Html>()
+  free.retain(bearing => gap_to_gatherer(plug, bearing, named) > F64(clay.bead_radius))
+  for _ in 0..4 {
+    bearing = free.max_by(it => gap_to_gatherer(plug, it, obstacles)) else break
+    free.retain(other => 40 <= (other - bearing).abs() <= 320)
+    figures.push(gatherer(plug, bearing))
+  }
+
+  rolled(figures)
+}
+
+// A termite that's at this bearing from the plug, in degrees.
+pub fn gatherer(plug: Point, bearing: Int) -> Html {
+  (spot, heading) = (plug.stepped(F64(bearing), 38.0), F64(bearing - 180))
+  if 90 <= bearing < 270 {
+    stamp("gatherer", spot, heading)
+  } else {
+    stamp("flipped-gatherer", spot, heading)
+  }
+}
+
+// How far that termite is from the nearest of these points, taking it as three discs in a row.
+fn gap_to_gatherer(plug: Point, bearing: Int, points: [Point]) -> F64 {
+  var gap = F64.infinity()
+  for along in [26.0, 38.0, 50.0] {
+    middle = plug.stepped(F64(bearing), along)
+    for point in points { gap = min(gap, middle.distance(point) - 11.0) }
+  }
+
+  gap
+}
+
+// Marks the vent that a plug should go to. Like `lugging`, it returns the footprints first.
+pub fn pointing(mound: Mound, plan: Plan, from: Vent, to: Vent) -> (Html, Html) {
+  socket = mound.tunnels.vents[to]
+  (start, end) = (plan.middle(mound.tunnels.vents[from]), plan.middle(socket))
+  (footprints([start, end]), rolled([stamp("socket", end, plan.bearing(socket))]))
 }
 
 // The floor on each side of the queen's chamber.
