@@ -25,6 +25,7 @@ table colour_of(air: Air) -> Str {
 }
 
 const ink = "#2b1a12"
+pub const draught_colour = "#f08a24"
 
 fn at(x: F64, y: F64) -> Point { Point { x, y } }
 
@@ -69,7 +70,7 @@ fn heavens(sky: Sky) -> Html {
 fn draught(tale: Story, plan: Plan, ring: Ring, phase: Phase) -> Html {
   var way = ring.pockets + [ring.pockets[0]]
   if phase is :night { way.reverse() }
-  var pieces: List<Html> = [coil(plan.line(way), "#f08a24", 17)]
+  var pieces: List<Html> = [coil(plan.line(way), draught_colour, 17)]
   for step in 1..way.size {
     (from, to) = (plan.pockets[way[step - 1]], plan.pockets[way[step]])
     is_vent = tale.mound.tunnels.vents.any(vent => vent.joins(way[step - 1], way[step]))

@@ -22,7 +22,8 @@ pub data Board {
   telling: Telling,
   scenes: List<Scene>,
   plan: Plan,
-  heading: Picture,  // all that comes before the panels, which includes the mound's model
+  heading: Picture,  // all that comes before the key, which includes the mound's model
+  key: List<Picture>,
   panels: List<Picture>,
 }
 
@@ -50,13 +51,16 @@ pub fn board(seed: u64, scale: Scale, turns: Int, is_finished: Bool) -> Board {
 
 pub fn board_of(telling: Telling) -> Board {
   var rng = random.new(telling.seed)
-  pictures = storyboard.draw(telling).split_text(`<g class="panel"`).map(picture_of)
+  svg = storyboard.draw(telling)
+  pieces = svg.split_text(`<g class="panel"`).list()
+  top = pieces[0].split_text(`<g class="key"`).map(picture_of)
   Board {
     telling,
     scenes: plain.scenes(telling.tale),
     plan: Plan(edit rng, telling.tale.mound),
-    heading: pictures[0],
-    panels: pictures[1..],
+    heading: top[0],
+    key: top[1..],
+    panels: pieces[1..].map(picture_of),
   }
 }
 

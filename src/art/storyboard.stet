@@ -4,6 +4,7 @@ import random
 import ../report { Telling, describe_cost, describe_move }
 import ./clay { Point, fitted_label }
 import ./cutaway
+import ./key
 import ./model { Plan }
 
 const gutter = 28
@@ -99,11 +100,19 @@ pub fn draw(telling: Telling) -> Text {
   all = panels(telling, plan)
   columns = columns_for(all.size)
   width = gutter + columns * (clay.width + gutter)
-  height = header_height + all.size.ceil_div(columns) * (panel_height + gutter)
+  marks = key.marks_in(Html.join(all.map(panel => panel.picture)))
+  var entries = List<Html>()
+  for at, mark in marks {
+    x = gutter + at % columns * (clay.width + gutter)
+    entries.push(key.entry(mark, x, header_height + at / columns * key.entry_height))
+  }
+
+  top = header_height + marks.size.ceil_div(columns) * key.entry_height + gutter / 2
+  height = top + all.size.ceil_div(columns) * (panel_height + gutter)
   var frames = List<Html>()
   for at, panel in all {
     x = gutter + at % columns * (clay.width + gutter)
-    frames.push(frame(panel, x, header_height + at / columns * (panel_height + gutter)))
+    frames.push(frame(panel, x, top + at / columns * (panel_height + gutter)))
   }
 
   sheet: Html = """
@@ -118,7 +127,7 @@ pub fn draw(telling: Telling) -> Text {
     </defs>
     <rect width="{width}" height="{height}" fill="#3a2720"/>
     {header(telling, width)}
-    {frames}</svg>
+    {entries}{frames}</svg>
 
     """
   sheet.xml()

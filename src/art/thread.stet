@@ -5,7 +5,7 @@ import ../story { Bead, Story }
 import ./clay { Point, coil, curve, disc, fitted_label, rolled, stamp }
 import ./model { Plan }
 
-const pink = "#ff4fa3"
+pub const pink = "#ff4fa3"
 
 const halo_radius = 24
 const name_radius = 14
@@ -73,12 +73,18 @@ pub fn whole_journey(tale: Story, plan: Plan, bead: Bead) -> List<Leg> {
 }
 
 // Gold by day, and blue by night.
-pub fn arrows(legs: [Leg]) -> Html {
-  Html.join(legs.map(leg => {
-    colour = colours(leg.phase).0
-    heading = leg.points[leg.points.size - 2].bearing(leg.tip())
-    rolled([coil(curve(leg.points), colour, 7), stamp("dart", leg.tip(), heading, 1.2, colour)])
-  }))
+pub fn arrow(points: [Point], phase: Phase) -> Html {
+  (colour, tip) = (colours(phase).0, points[points.size - 1])
+  heading = points[points.size - 2].bearing(tip)
+  rolled([coil(curve(points), colour, 7), stamp("dart", tip, heading, 1.2, colour)])
+}
+
+pub fn arrows(legs: [Leg]) -> Html { Html.join(legs.map(leg => arrow(leg.points, leg.phase))) }
+
+pub fn pin(spot: Point, day: Int, phase: Phase) -> Html {
+  (colour, ink) = colours(phase)
+  number = fitted_label("{day}", spot, 15, ink, 2 * pin_radius)
+  "<g class='pin'>{rolled([disc(spot, pin_radius, colour)])}{number}</g>"
 }
 
 // Pins each leg's day on its arrow, at the first spot that's clear of the arrowheads, the other
@@ -91,9 +97,7 @@ pub fn pins(legs: [Leg], named: [Point], end: Point) -> Html {
   for leg in legs {
     spot = clay.spots_along(leg.points).first_where(it => has_room(it, taken)) else continue
     taken.push((spot, pin_radius))
-    (colour, ink) = colours(leg.phase)
-    number = fitted_label("{leg.day}", spot, 15, ink, 2 * pin_radius)
-    all.push("<g class='pin'>{rolled([disc(spot, pin_radius, colour)])}{number}</g>")
+    all.push(pin(spot, leg.day, leg.phase))
   }
 
   Html.join(all)
