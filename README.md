@@ -14,6 +14,7 @@ Build it with `stet build`, which writes tmp/main.
     tmp/main play 1 wait b-e -o mine.svg     # rest at dawn, and carry a plug from b to e at dusk
     tmp/main solve 1 -o storyboard.svg       # ask for a shortest win
     tmp/main solve 1 b-a wait --trace D2     # the shortest way on from your own moves
+    tmp/main hint 1 wait b-e --level 2       # see how you're doing, and get a nudge
     tmp/main grow 7 --size small             # a gentle one to start with
 
 Each command prints a map, as below. Moves always count from the first dawn, so add to your list as
@@ -41,7 +42,16 @@ a vent   [a] plug   -- open loop   .. still air
 `-o` also saves a plasticine storyboard, which is best seen in a web browser. Each turn has a panel,
 caught just before the air flows: termites lug the plug, the loop that's opening is orange, and the
 traced bead's next steps are pink. The last panel is that bead's whole detour, gold by day and blue
-by night, with each arrow's day pinned on it.
+by night, with each arrow's day pinned on it. A key at the top explains the marks on that sheet.
+
+`hint` prints what `play` does, and then advice. A move's cost is the days by which it puts off the
+earliest win.
+
+| `--level` | What it adds to the words | And to the storyboard |
+|-|-|-|
+| 1, the default | How near the best win is, what your moves cost, and which beads each allowed move would stir | A tag on each costly move, and a caption where your moves end |
+| 2 | Which plug `solve` would lift next, or that it would wait | Termites gathered at that plug, or dozing |
+| 3 | Where that plug goes, and what each allowed move would cost | Footprints to that vent, and an outline round it |
 
 `--size` is small (one plug), medium (two, the default) or large (three). Every command grows the
 mound afresh, and nothing is saved between runs. These are the worst that were measured on large
@@ -62,9 +72,10 @@ It exits with 1 for a refused move, 2 for a bad command line, and 3 if the story
 | air, tunnels, game | The rules library, whose only way to move is `Mound.turn` |
 | solver, endgame | A search from the start, and one that works back from the wins to meet it |
 | choices, position_set | The moves that those searches try, and the positions that they remember |
-| proofs/ | Why there's no second loop, no player is stuck, and the solver's answer is a shortest one |
+| proofs/ | Why there's no second loop, no player is stuck, the solver's answer is a shortest one, and a hint's costs add up |
 | digging, growing | Mounds from seeds |
 | story | A played game, with each bead followed by name |
+| hints | The advice on a game, and how much of it each level gives away |
 | main, notation, report, text_map | The command, and what it prints |
 | art/ | The storyboard |
 
@@ -93,6 +104,15 @@ These hold for every mound and position, in any run that finishes without a pani
   and has flowed round the loop that the plugs left open. Drawing that record is only tested.
 - Unless you name a bead, one that has taken no steps is never traced while another named bead has
   taken some. This rests on the last check below. Counting the steps is only tested.
+- A hint's count of turns is that of a shortest win. Unless you've won, it lists just the moves that
+  the rules accept, in order.
+- After any `best` move, the shortest win is one turn nearer. After any other, it's two turns further
+  than that for each day of the move's cost.
+- None of your moves costs less than nothing, and their costs add up to the days by which your best
+  remaining win is over par.
+- A nudge is about the first move of the solver's answer. Level 1's advice holds no nudge, level 2's
+  nudge holds no vent to carry the plug to, and only level 3's holds the listed moves' costs. Putting
+  advice into words and pictures is only tested.
 
 ## What's checked as the program runs
 The program panics if one of these is false for a mound that it's growing.
@@ -106,13 +126,19 @@ It also panics if a bead has taken fewer steps than the shortest way to where it
 - That a loop is found just when the plugs leave one open and wall nothing off, and that it runs
   clockwise. This is compared with a plain model, for every way to plug a sample of mounds.
 - That growing comes to an end, where the rooms and the first beads are put, and that the solver has
-  the time and memory to finish. test/speed.sh holds a sample of large games to 3 seconds, and the
-  random ones among them to 250 MB.
+  the time and memory to finish. test/speed.sh holds a sample of large games to 3 seconds, or 5
+  for a hint, and the random ones among them to 250 MB.
 - That a seed always grows the same mound. test/seeds.txt pins 161 of them, in all three sizes.
 - That the map and the storyboard show the game: the beads and their names, the plugs, the lit loop,
   its arrows and the captions. They're read back, and compared with a plain replay of sample games.
 - That the storyboard's words aren't painted over, and fit where they're written, going by the
-  letters of DejaVu Sans Bold. Nothing else about how the plasticine looks is tested.
+  letters of DejaVu Sans Bold.
+- That termites, pins and tags keep off the beads' names, that damp beads contrast with the garden,
+  and that the key fits and has just the marks used. Nothing else about how the plasticine looks is
+  tested.
+- Which beads a hint says that a move stirs or brings home, against the same replay.
+- A hint's words, tags and caption. That where your moves end, level 1 adds nothing to the picture,
+  level 2 only termites, and level 3 only the way to the vent.
 - The traced bead's steps and its detour, and which of the beads that moved is chosen, against the
   same replay. That the storyboard follows the same bead as the printed line.
 - Reading and writing moves, the reason that's given for a refusal, and the exit codes.
