@@ -45,12 +45,6 @@ proof fn choices_are_the_moves(mound: Mound, here: Position, allowed: [Choice], 
   require mound.fits(here), are_choices(mound, here.is_plugged, allowed)
   require offers.size == allowed.size, every at, offer in offers { offer.move == allowed[at].move }
   claim are_the_moves(mound, here, offers)
-
-  prove every move: Move {
-    (mound.turn(here, move) returns _) == (any offer in offers { offer.move == move })
-  } by {
-    choices_keep_the_rules(mound, here, move)
-  }
 }
 
 // No move brings the earliest win forward, and `days_lost` never rounds.
@@ -74,8 +68,6 @@ proof fn a_move_loses_whole_days(
 
   prove every moves: List<Move> {
     if game.wins(mound, there, moves) { (moves.size % 2 == 0) == (there.phase is :day) }
-  } by {
-    solver.days_and_nights_alternate(mound, there, moves)
   }
 
   prove every moves: List<Move> {
