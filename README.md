@@ -51,7 +51,7 @@ earliest win.
 |-|-|-|
 | 1, the default | How near the best win is, what your moves cost, and which beads each allowed move would stir | A tag on each costly move, and a caption where your moves end |
 | 2 | Which plug `solve` would lift next, or that it would wait | Termites gathered at that plug, or dozing |
-| 3 | Where that plug goes, and what each allowed move would cost | Footprints to that vent, and an outline round it |
+| 3 | Where that plug goes, and what each allowed move would cost | Footprints to that vent, and a white patch under it |
 
 `--size` is small (one plug), medium (two, the default) or large (three). Every command grows the
 mound afresh, and nothing is saved between runs. These are the worst that were measured on large

@@ -18,6 +18,7 @@ pub table Mark | sign: Str          | meaning: Str {
   pin          | "class='pin'"      | "Pin: the number of that day or night"
   socket       | "'#socket'"        | "Red dots: where a plug goes"
   crowd        | "gatherer'"        | "Termites round a plug: lift this one next"
+  patch        | "'#patch'"         | "White patch: carry it to this vent"
 }
 
 // This looks at what was drawn, since there may have been no room for a mark such as a pin.
@@ -38,6 +39,7 @@ fn sample(mark: Mark, at: Point) -> Html {
     :night_arrow => thread.arrow([left, right], :night)
     :pin => thread.pin(at, 1, :day)
     :socket => "{termites.footprints([left, at])}{rolled([stamp("socket", right, scale: 0.9)])}"
+    :patch => rolled([stamp("patch", at, scale: 0.75)])
     :crowd => rolled([
       stamp("plug", at, scale: 0.7),
       stamp("gatherer", left, 0.0, 0.7),
@@ -49,11 +51,12 @@ fn sample(mark: Mark, at: Point) -> Html {
 // A strip that's as wide as a panel, with its top left corner here.
 pub fn entry(mark: Mark, x: Int, y: Int) -> Html {
   start = Point { x: 96.0, y: 26.0 }
+  words = clay.fitted_label(mark.meaning, start, 18, "#fff3dc", room: clay.width - 110)
   """
-    <g class="key" text-anchor="start" transform="translate({x} {y})">
+    <g class="key" transform="translate({x} {y})">
     <rect width="{clay.width}" height="52" rx="18" fill="#54392c"/>
     {sample(mark, start.shifted(-48.0, 0.0))}
-    {clay.fitted_label(mark.meaning, start, 18, "#fff3dc", room: clay.width - 110)}
+    <g text-anchor="start">{words}</g>
     </g>
 
     """

@@ -33,6 +33,7 @@ test "the key has just the marks that the game calls for" {
     ("Pin", has_moved.has(true)),
     ("Red dots", tale.turns.any(turn => turn.move is not :wait) or nudge is some(:carry(_, _))),
     ("Termites round a plug", nudge is some(:lift(_)) | some(:carry(_, _))),
+    ("White patch", nudge is some(:carry(_, _))),
   ]
   expect subjects(board) == wanted.filter(it => it.1).map(it => it.0)
 }

@@ -123,6 +123,7 @@
   <path d="M12-26H18L12-19H18M22-39H31L22-29H31" fill="none" stroke="#fff" stroke-width="2.4" stroke-linecap="round" stroke-linejoin="round"/>
 </g>
 <path id="socket" d="M-12-18Q0-23 12-18Q15 0 9 19Q0 22-9 19Q-15 0-12-18Z" fill="#e23b2b" fill-opacity=".3" stroke="#ff6a57" stroke-width="3.5" stroke-dasharray="5 5.5"/>
+<circle id="patch" r="29" fill="#fff"/>
 <g id="tag">
   <path d="M-62-25Q10-29 76-24Q82 0 76 24Q10 29-62 25L-86 6Q-89 0-86-6Z" fill="#fff3dc"/>
   <use href="#thumb" transform="translate(54 0) rotate(70)"/>

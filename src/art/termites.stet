@@ -97,11 +97,12 @@ fn gap_to_gatherer(plug: Point, bearing: Int, points: [Point]) -> F64 {
   gap
 }
 
-// Marks the vent that a plug should go to. Like `lugging`, it returns the footprints first.
+// Marks the vent that a plug should go to. Like `lugging`, it returns the lower layer first.
 pub fn pointing(mound: Mound, plan: Plan, from: Vent, to: Vent) -> (Html, Html) {
   socket = mound.tunnels.vents[to]
   (start, end) = (plan.middle(mound.tunnels.vents[from]), plan.middle(socket))
-  (footprints([start, end]), rolled([stamp("socket", end, plan.bearing(socket))]))
+  beneath = Html.join([footprints([start, end]), rolled([stamp("patch", end)])])
+  (beneath, rolled([stamp("socket", end, plan.bearing(socket))]))
 }
 
 // The floor on each side of the queen's chamber.

@@ -104,7 +104,8 @@ test "level 1 adds nothing to the ending, level 2 just termites, and level 3 the
     some(:carry(from, to)) => {
       expect crowd.elements.size == gatherers(crowd).size and crowd.elements.size >= 2
       expect crowd.elements.all(termite => termite.point().distance(vents[from]) < 39.0)
-      expect marks.elements.size == 2 and marks.places_of("socket") == [vents[to].text()]
+      expect marks.elements.size == 3 and marks.places_of("socket") == [vents[to].text()]
+      expect marks.places_of("patch") == [vents[to].text()]
       [trail] = marks.lines_of("#c4231a") else panic("footprints lead the way")
       expect trail.starts_with("M{vents[from].text()}C") and trail.ends_with(" {vents[to].text()}")
     }
