@@ -22,8 +22,8 @@ pub table Mark | sign: Str          | meaning: Str {
 }
 
 // This looks at what was drawn, since there may have been no room for a mark such as a pin.
-pub fn marks_in(pictures: Html) -> List<Mark> {
-  svg = pictures.xml()
+pub fn marks_in(picture: Html) -> List<Mark> {
+  svg = picture.xml()
   Mark.all.filter(mark => svg.contains(mark.sign))
 }
 

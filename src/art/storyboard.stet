@@ -100,7 +100,8 @@ pub fn draw(telling: Telling) -> Text {
   all = panels(telling, plan)
   columns = columns_for(all.size)
   width = gutter + columns * (clay.width + gutter)
-  marks = key.marks_in(Html.join(all.map(panel => panel.picture)))
+  used = all.flat_map(panel => key.marks_in(panel.picture))
+  marks = key.Mark.all.filter(mark => used.has(mark))
   var entries = List<Html>()
   for at, mark in marks {
     x = gutter + at % columns * (clay.width + gutter)
