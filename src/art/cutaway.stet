@@ -196,7 +196,7 @@ pub fn of_ending(tale: Story, plan: Plan, traced: Bead, nudge: Nudge?) -> Html {
       termites.gathering(tale.mound, plan, named_spots(tale, plan, now), from)
   }
 
-  (footprints, socket) = if nudge is some(:carry(from, to)) {
+  (trail, socket) = if nudge is some(:carry(from, to)) {
     termites.pointing(tale.mound, plan, from, to)
   } else {
     (Html.join([]), Html.join([]))
@@ -204,8 +204,8 @@ pub fn of_ending(tale: Story, plan: Plan, traced: Bead, nudge: Nudge?) -> Html {
 
   Html.join([
     scenery(tale, plan, last_sky(tale)),
+    trail,
     draught(tale, plan, now.ring, now.position.phase),
-    footprints,
     beads(tale, plan, now, traced),
     vents(tale, plan, now.position.is_plugged),
     socket,
