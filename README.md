@@ -61,6 +61,7 @@ mounds 0 to 999, and aren't a bound:
 |-|-|-|
 | `grow`, which every `play` repeats | 0.04 s | 3 MB |
 | `solve`, after 12 or 60 random moves | 0.35 s (mound 139) | 7 MB (mound 139) |
+| `hint --level 3`, after the same | 0.6 s (mound 139) | under 20 MB |
 
 The games are slow/large.py's: three on each mound, and thirty on each of mounds 100 to 199.
 
