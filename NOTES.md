@@ -1,7 +1,10 @@
 # Notes
 
 ## Open questions about the spec
-None.
+- **What if a mound can't be won at the breath that I ask for?** The ticket doesn't say, and it's
+  common: 84 of small mounds 0 to 999 can't be won at a breath of 2, and 129 at 3. Rule 6 forbids
+  giving me such a mound, and rule 14 forbids giving me another. So all four commands refuse it with
+  2, and print or save nothing but the reason. Try `grow 5 --size small --breath 3`.
 
 ## Rules that must always hold
 1. No bead is ever created or lost.
@@ -10,7 +13,7 @@ None.
 4. Air moves only around the one open loop, and never through a plug.
 5. The solver's answer wins when I play it, and I can't win in fewer turns.
 6. Every mound that I'm given can be won, whatever moves I've made so far, and the same seed gives
-   me the same mound, with the same par and the same answer from `solve`.
+   me the same mound, with the same par and the same answer from `solve` at the same breath.
 7. The map and the storyboard show the game that was played.
 8. I win only at a dawn, with every one of the queen's beads fresh and every one of the garden's damp.
 9. Unless I name a bead, one that hasn't moved is never traced while another named bead has. The
@@ -21,6 +24,9 @@ None.
 12. In words and picture alike, level 1 recommends nothing, and level 2 never reveals where the plug
     goes.
 13. No termite, pin or tag is on any bead's name.
+14. `--breath` never gives me a different mound, or a different first dawn.
+15. Without `--breath`, or with the mound's own breath, all that's printed and saved is the same as
+    before there was such an option.
 
 ## Other rules that a player would notice
 - A seed is a whole number from 0 to 2^64 - 1. The seed and the size together choose the mound.
@@ -32,8 +38,11 @@ None.
 - "Shortest" counts turns, a turn being one dawn or one dusk, and not the plugs that are carried.
   Among equally short wins, the answer is the first, comparing move by move: `wait` comes before any
   carry, and carries go in alphabetical order.
-- Par is the length of a shortest win from the start: 2 to 4 days for a small mound, 4 to 6 for a
-  medium one, and 4 or 5 for a large one.
+- Par is the length of a shortest win from the start, at the breath that I'm playing. At the mound's
+  own breath, it's 2 to 4 days for a small mound, 4 to 6 for a medium one, and 4 or 5 for a large
+  one. At another, it may be outside that range.
+- `--breath` is 1, 2 or 3, and any other value exits with 2. The solver, the hints, the traced bead's
+  steps and the storyboard all go by it. A breath of 1 is "1 pocket", in words and picture.
 - `play` makes every move that it's given, even after a win, and judges only where they end. It
   exits with 0 whether or not they win.
 - If any move is refused, nothing is printed or saved but the reason.
