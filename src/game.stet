@@ -72,6 +72,14 @@ pub fn Mound.new(tunnels: Tunnels, breath: Breath, queen: [Pocket], garden: [Poc
   Mound { tunnels, breath, queen, garden, loops }
 }
 
+// The same mound, with its air moving this far.
+pub fn Mound.with_breath(self, breath: Breath) -> Mound {
+  claim result.breath == breath
+  claim result.tunnels == @tunnels and result.queen == @queen and result.garden == @garden
+
+  Mound { ..self, breath }
+}
+
 // A seed chooses its mound's plugs by their place in this list, so the order has to stay.
 fn ways_to_plug(vent_count: Size) -> List<List<Bool>> {
   claim every way in result { way.size == vent_count }

@@ -1,6 +1,6 @@
 // Grows a puzzle from a seed.
 import random { Rng }
-import ./air { Pocket }
+import ./air { Breath, Pocket }
 import ./digging
 import ./game { Air, Mound, Move, Position }
 import ./solver
@@ -38,6 +38,21 @@ pub fn Puzzle.answer_from(self, position: Position) -> List<Move> {
   // This is what rules out the panic below.
   prove answer is not none
   answer else panic("the solver finds a win if there is one")
+}
+
+// The same mound and first dawn, with the air moving this far. Returns none if it then can't be
+// won, as when every loop's length is a multiple of the breath, and a bead always skips its room.
+pub fn Puzzle.with_breath(self, breath: Breath) -> Puzzle? {
+  claim (result is not none) == game.can_be_won(@mound.with_breath(breath), @start)
+  claim if result is some(puzzle) {
+    identical(puzzle.mound, @mound.with_breath(breath)) and puzzle.start == @start
+  }
+
+  claim if breath == @mound.breath { identical(result, some(self)) }
+
+  if breath == @mound.breath { return self }
+  mound = @mound.with_breath(breath)
+  Puzzle { mound, start: @start, answer: try solver.solve(mound, @start) }
 }
 
 // Tries one mound after another, until the solver finds one that's neither trivial nor tedious.

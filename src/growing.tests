@@ -55,3 +55,25 @@ test "a grown mound can still be won after any moves, at dawn or at dusk" {
     expect answer.size <= 3 * turns + puzzle.answer.size
   }
 }
+
+test "another breath keeps the mound and its first dawn, and its own changes nothing" {
+  set_time_limit(120s)
+  (scale, seeds) = each((Scale.small, 5), (Scale.medium, 3), (Scale.large, 1))
+  (grown, breath) = (grow(u64(each(0..seeds)), scale), each(1, 2, 3))
+  puzzle = grown.with_breath(breath) else panic("these can be won at any breath")
+  expect puzzle.mound == Mound(grown.mound.tunnels, breath, grown.mound.queen, grown.mound.garden)
+  expect puzzle.start == grown.start
+  expect puzzle.with_breath(grown.mound.breath) == grown
+}
+
+test "par goes by the breath, even outside the size's range, and some breaths have none" {
+  (seed, breath, par) = each(
+    (7, 1, some(4)),
+    (7, 2, some(2)),
+    (7, 3, some(5)),
+    (6, 3, some(1)),
+    (5, 3, none),
+    (39, 2, none),
+  )
+  expect grow(u64(seed), :small).with_breath(breath)?.par_days() == par
+}

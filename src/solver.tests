@@ -130,6 +130,17 @@ test "on grown mounds too, the answer is the first of the shortest wins" {
   expect puzzle.answer_from(position) == plain_answer(puzzle.mound, position)
 }
 
+test "at any breath, a grown mound has the first of the shortest wins, or is refused if it has none" {
+  set_time_limit(120s)
+  (scale, seeds) = each((Scale.small, 60), (Scale.medium, 2))
+  (grown, breath) = (growing.grow(u64(each(0..seeds)), scale), each(1, 2, 3))
+  mound = game.Mound(grown.mound.tunnels, breath, grown.mound.queen, grown.mound.garden)
+  expected = plain_answer(mound, grown.start)
+  puzzle = grown.with_breath(breath)
+  expect puzzle.map(it => it.answer_from(it.start)) == expected
+  expect puzzle.map(it => 2 * it.par_days()) == expected.map(moves => moves.size)
+}
+
 // With a breath of 2, some of these positions can't be won, and others can.
 test "a solver's answer doesn't depend on what it was asked before" {
   var rng = random.new(each(0..6))
