@@ -1,13 +1,12 @@
 import random
-import ./growing { Puzzle, Scale }
+import ./growing { Puzzle }
 import ./plain
-import ./samples { aimless_game }
+import ./samples { aimless_game, each_mound, puzzle_of }
 
 // Games that end at the first dawn, at a dusk and at a later dawn.
 fn each_game() -> (Puzzle, Story) {
-  (seed, scale) =
-    each((u64(each(0..10)), Scale.small), (u64(each(0..3)), Scale.medium), (u64(8), Scale.large))
-  puzzle = growing.grow(seed, scale)
+  (seed, scale, breath) = each_mound(small_seeds: 10, medium_seeds: 3)
+  puzzle = puzzle_of(seed, scale, breath)
   tale = aimless_game(puzzle, seed, each(0, 5, 12))
   (puzzle, tale)
 }

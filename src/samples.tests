@@ -1,7 +1,8 @@
 // A hand-made mound, and aimless games on grown ones, which several modules' tests share.
 import random
+import ./air { Breath }
 import ./game { Air, Mound, Position }
-import ./growing { Puzzle }
+import ./growing { Puzzle, Scale }
 import ./story { Story }
 import ./tunnels { Passage, Site, Tunnels }
 
@@ -42,6 +43,29 @@ table air_of(letter: u8) -> Air {
   'F'  => :fresh
   'D'  => :damp
   else => :stale
+}
+
+// A grown puzzle, at its own breath unless it's given another.
+pub fn puzzle_of(seed: u64, scale: Scale, breath: Breath?) -> Puzzle {
+  grown = growing.grow(seed, scale)
+  grown.with_breath(breath else grown.mound.breath) else panic("it can't be won at that breath")
+}
+
+// The first few small and medium mounds and a large one, at their own breaths. Then one of each
+// size at the two breaths that aren't its own.
+pub fn each_mound(small_seeds: Int, medium_seeds: Int) -> (u64, Scale, Breath?) {
+  if each(true, false) {
+    (seed, scale) = each(
+      (u64(each(0..small_seeds)), Scale.small),
+      (u64(each(0..medium_seeds)), Scale.medium),
+      (u64(8), Scale.large),
+    )
+    return (seed, scale, none)
+  }
+
+  (seed, scale) = each((u64(7), Scale.small), (u64(1), Scale.medium), (u64(8), Scale.large))
+  other: Breath = if growing.grow(seed, scale).mound.breath == 2 { 3 } else { 2 }
+  (seed, scale, each(1, other))
 }
 
 // Plays this many turns at random. Most of them carry a plug.

@@ -1,7 +1,6 @@
 import random
-import ./growing { Scale }
 import ./plain
-import ./samples { aimless_game, dawn, wheel, wheel_mound }
+import ./samples { aimless_game, dawn, each_mound, puzzle_of, wheel, wheel_mound }
 
 fn two_days() -> Story {
   var story = Story(wheel_mound(), dawn("FooFoDo", "ef"))
@@ -92,9 +91,8 @@ fn plain_distance(mound: Mound, from: Pocket, to: Pocket) -> Int {
 }
 
 test "on grown mounds, each bead's legs and detour are those of a plain replay" {
-  (scale, seeds) = each((Scale.small, 10), (Scale.medium, 3))
-  seed = u64(each(0..seeds))
-  puzzle = growing.grow(seed, scale)
+  (seed, scale, breath) = each_mound(small_seeds: 10, medium_seeds: 3)
+  puzzle = puzzle_of(seed, scale, breath)
   for turns in [0, 3, 10] {
     story = aimless_game(puzzle, seed, turns)
     var wasted = Map<Bead, Int>()

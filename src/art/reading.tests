@@ -1,12 +1,13 @@
 // Reads a storyboard back from its SVG, so that tests see what a player would.
 import random
+import ../air { Breath }
 import ../game { Move }
 import ../growing { Scale }
 import ../hints { Level }
 import ../notation { read_move }
 import ../plain { Scene }
 import ../report { Telling }
-import ../samples { aimless_game }
+import ../samples { aimless_game, each_mound, puzzle_of }
 import ../story { Story }
 import ./clay { Point }
 import ./model { Plan }
@@ -28,8 +29,8 @@ pub data Board {
 }
 
 // Plays the solver's answer after these moves.
-pub fn solved(seed: u64, scale: Scale, first: [Move]) -> Telling {
-  puzzle = growing.grow(seed, scale)
+pub fn solved(seed: u64, scale: Scale, first: [Move], breath: Breath? = none) -> Telling {
+  puzzle = puzzle_of(seed, scale, breath)
   var tale = Story(puzzle.mound, puzzle.start)
   for move in first { tale.play(move) }
   for move in puzzle.answer_from(tale.latest().position) { tale.play(move) }
@@ -37,8 +38,14 @@ pub fn solved(seed: u64, scale: Scale, first: [Move]) -> Telling {
 }
 
 // An aimless game of this many turns. If `is_finished`, the solver then wins it.
-pub fn board(seed: u64, scale: Scale, turns: Int, is_finished: Bool) -> Board {
-  puzzle = growing.grow(seed, scale)
+pub fn board(
+  seed: u64,
+  scale: Scale,
+  turns: Int,
+  is_finished: Bool,
+  breath: Breath? = none,
+) -> Board {
+  puzzle = puzzle_of(seed, scale, breath)
   var tale = aimless_game(puzzle, seed, turns)
   if is_finished {
     for move in puzzle.answer_from(tale.latest().position) { tale.play(move) }
@@ -78,19 +85,17 @@ pub fn played(seed: u64, scale: Scale, moves: Str) -> Board {
 
 // Games that crowd the picture: wins at par, long aimless games, and a bead that goes to and fro.
 pub fn each_busy_board() -> Board {
-  (seed, scale) =
-    each((u64(each(0..12)), Scale.small), (u64(each(0..4)), Scale.medium), (u64(8), Scale.large))
+  (seed, scale, breath) = each_mound(small_seeds: 12, medium_seeds: 4)
   (turns, is_aimless) = each((0, false), (24, false), (40, true))
-  if is_aimless { return board(seed, scale, turns, false) }
-  board_of(solved(seed, scale, List.filled(turns, Move.wait)))
+  if is_aimless { return board(seed, scale, turns, false, breath) }
+  board_of(solved(seed, scale, List.filled(turns, Move.wait), breath))
 }
 
 // Games that end at the first dawn, at a dusk, at a later dawn and in a win.
 pub fn each_board() -> Board {
-  (seed, scale) =
-    each((u64(each(0..4)), Scale.small), (u64(each(0..4)), Scale.medium), (u64(8), Scale.large))
+  (seed, scale, breath) = each_mound(small_seeds: 4, medium_seeds: 4)
   (turns, is_finished) = each((0, false), (5, false), (6, false), (2, true))
-  board(seed, scale, turns, is_finished)
+  board(seed, scale, turns, is_finished, breath)
 }
 
 fn picture_of(svg: Str) -> Picture {

@@ -91,7 +91,7 @@ fn header(telling: Telling, width: Int) -> Html {
 }
 
 fn aim(telling: Telling) -> Text {
-  "F to the queen, D to the garden, {telling.tale.mound.breath} pockets at a breath."
+  "F to the queen, D to the garden, {telling.tale.mound.breath.with_noun("pocket")} at a breath."
 }
 
 pub fn draw(telling: Telling) -> Text {

@@ -143,11 +143,16 @@ test "the detour has an arrow for each leg, gold by day and blue by night, with 
   panel = board.panels[tale.turns.size + 1]
   var darts = panel.figures("dart").reversed()
   var pins = panel.labels().filter(label => label.words().to_int() is not none).reversed()
+
+  // What a pin has to keep clear of, and by how far.
+  end = pockets[board.scenes[tale.turns.size].pocket_of(board.telling.traced_name())]
+  var obstacles =
+    darts.map(dart => (dart.point(), 21.0)) + panel.bead_names().map(name => (name.point(), 27.0))
+  obstacles.push((end, 37.0))
   for index, leg in plain.legs(tale, board.telling.traced_name()) {
     if leg.size == 1 { continue }
-    (some(dart), some(pin)) = (darts.pop(), pins.pop()) else panic("a leg wasn't drawn")
+    dart = darts.pop() else panic("a leg wasn't drawn")
     expect dart.attribute("fill") == if index % 2 == 0 { "#ffe14d" } else { "#6f7dff" }
-    expect pin.words() == "{index / 2 + 1}"
 
     // An arrow ends 18 short of its pocket, and in the widest lane it's 56 to one side.
     expect dart.point().distance(pockets[leg[leg.size - 1]]) < 59.0
@@ -158,9 +163,16 @@ test "the detour has an arrow for each leg, gold by day and blue by night, with 
     expect shaft[0].distance(pockets[leg[0]]) < 57.0
     expect dart.heads(shaft[shaft.size - 4], shaft[shaft.size - 1])
 
+    // In these games, only an arrow of a single step is ever too short to have room for a pin.
+    spots = clay.spots_along(List.filled_by(leg.size, step => shaft[3 * step]))
+    has_room = spots.any(spot => obstacles.all(((middle, gap)) => middle.distance(spot) > gap))
+    if leg.size == 2 and not has_room { continue }
+
     // The pin is on this arrow, and not on one beside it.
-    bends = List.filled_by(leg.size, step => shaft[3 * step])
-    expect clay.spots_along(bends).any(spot => spot.distance(pin.point()) < 0.3)
+    pin = pins.pop() else panic("a leg wasn't numbered")
+    expect pin.words() == "{index / 2 + 1}"
+    expect spots.any(spot => spot.distance(pin.point()) < 0.3)
+    obstacles.push((pin.point(), 24.0))
   }
 
   expect darts.is_empty() and pins.is_empty()
@@ -282,8 +294,25 @@ test "the model has the mound's own tunnels and rooms" {
   expect board.heading.discs_of("#b565bd") == mound.queen.map(pocket => pockets[pocket].text())
   expect board.heading.discs_of("#63b04f") == mound.garden.map(pocket => pockets[pocket].text())
   expect board.panels.all(panel => panel.figures("model").size == 1)
-  expect board.heading.labels().any(label => label.words().contains("{mound.breath} pockets"))
+  distance = ["1 pocket", "2 pockets", "3 pockets"][mound.breath - 1]
+  expect board.heading.labels().any(label => label.words().ends_with(", {distance} at a breath."))
   expect board.heading.labels().any(label => label.words() == board.telling.heading())
+}
+
+test "another breath changes nothing in the picture of the first dawn" {
+  (seed, scale) = (u64(each(0..3)), each(Scale.all))
+  own = reading.board(seed, scale, 0, false)
+  other = reading.board(seed, scale, 0, false, each(1, 2, 3))
+  expect other.panels == own.panels and other.key == own.key
+
+  // Only the par and the breath are worded differently.
+  [model, other_model] = [own, other].map(board => {
+    board.heading.elements.filter(
+      it => not it.words().contains("Par is ") and not it.words().contains("at a breath")
+    )
+  }) else panic("there are two")
+
+  expect other_model == model
 }
 
 test "the queen lies under her own pockets, and the fungus grows round the garden's" {

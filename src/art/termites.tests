@@ -1,6 +1,7 @@
 import ../growing { Scale }
 import ../hints { Advice }
 import ../report { Telling }
+import ../samples { puzzle_of }
 import ./reading { Board, Element, Picture, board_of, each_board, each_busy_board, solved }
 
 // The left, top, right and bottom of each figure in materials.svg that has a termite in it.
@@ -93,7 +94,7 @@ test "level 1 adds nothing to the ending, level 2 just termites, and level 3 the
   expect added(board, first).elements == []
   expect_names_untrodden(third)
 
-  puzzle = growing.grow(board.telling.seed, board.telling.scale)
+  puzzle = puzzle_of(board.telling.seed, board.telling.scale, tale.mound.breath)
   vents = tale.mound.tunnels.vents.map(vent => board.plan.middle(vent))
   match puzzle.answer_from(tale.latest().position).first() {
     none => expect crowd.elements == [] and marks.elements == []
