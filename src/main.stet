@@ -2,9 +2,10 @@
 import cli
 import io
 import system
+import ./air { Breath }
 import ./art/storyboard
 import ./game { Move }
-import ./growing { Scale }
+import ./growing { Puzzle, Scale }
 import ./hints { Level, advise }
 import ./notation { read_move, write_move }
 import ./report { Telling }
@@ -15,6 +16,7 @@ import ./story { Bead, Story }
 // dawn and each dusk: `a-c` carries a plug from vent a to vent c, and `wait` leaves them be.
 data Options {
   size: Scale = :medium,  // how big a mound to grow
+  breath: Breath?,  // how many pockets the air moves (the mound's own number by default)
   trace: Text?,  // the bead to follow, such as F1 (the one with the longest detour by default)
   out: cli.File?,  // save a storyboard here, as SVG
   level: Level?,  // how much a hint gives away (1 by default)
@@ -43,6 +45,15 @@ fn read_moves(words: [Text]) -> List<Move> {
       message: "\"{word}\" isn't a move. Write wait, or two vents, as in a-c",
     }
   })
+}
+
+// Nobody is given a mound that can't be won, or another mound in its place.
+fn at_breath(grown: Puzzle, wanted: Breath?) -> Puzzle {
+  breath = wanted else return grown
+  grown.with_breath(breath) else fail Stop {
+    exit_code: 2,
+    message: "this mound can't be won at a breath of {breath}. Its own breath is {grown.mound.breath}",
+  }
 }
 
 fn play_all(edit tale: Story, moves: [Move]) {
@@ -121,7 +132,7 @@ fn tell(options: Options) -> Telling {
     :play(seed, words) | :solve(seed, words) | :hint(seed, words) => (seed, read_moves(words))
   }
 
-  puzzle = growing.grow(seed, options.size)
+  puzzle = at_breath(growing.grow(seed, options.size), options.breath)
   var tale = Story(puzzle.mound, puzzle.start)
   play_all(edit tale, moves)
   if options.command is :solve(_, _) {

@@ -315,3 +315,287 @@ test "--level is 1 by default, goes up to 3, and is only for hint" with scenario
     expect outcome.exit_code == 2 and outcome.stdout == "" and outcome.stderr.contains("level")
   })
 }
+
+// All that a run prints, without the last newline.
+fn printed_by(arguments: Str) -> Text {
+  outcome = run_command(arguments)
+  expect outcome.exit_code == 0 and outcome.stderr == ""
+  outcome.stdout.strip_suffix("\n") else panic("the last line is ended")
+}
+
+test "play goes by the breath, and a breath of 1 is 1 pocket" with scenarios {
+  with_tool(() => {
+    expect printed_by("play 7 --size small wait --breath 1") == """
+      Mound 7, small. Par is 4 days.
+      The air moves 1 pocket clockwise by day, and as far back by night.
+      Have the queen's beads fresh and the garden's damp at a dawn.
+
+      Day 1     the termites rest
+
+                 o-------F1
+                /       / .
+               /       a  [b]
+              /       /     .
+             o       o      \{o}
+            /       /       .
+           c       /       .
+          /       /       .
+         o       o       o
+          \\       \\     .
+           \\       \\   .
+            \\       \\ .
+             D1-----(o)
+
+      F fresh   D damp   o stale   (queen)   \{garden}
+      a vent   [a] plug   -- open loop   .. still air
+
+      It's dusk, and the mound isn't won yet.
+      F1 took 1 step to end up 1 from its start.
+      Moves: wait
+      """
+  })
+}
+
+test "solve goes by the breath, even if par is then above the size's range" with scenarios {
+  with_tool(() => {
+    expect printed_by("solve 7 --size small --breath 3") == """
+      Mound 7, small. Par is 5 days.
+      The air moves 3 pockets clockwise by day, and as far back by night.
+      Have the queen's beads fresh and the garden's damp at a dawn.
+
+      Day 1     the termites rest
+      Night 1   a plug is lugged from b to c
+      Day 2     a plug is lugged from c to a
+      Night 2   a plug is lugged from a to b
+      Day 3     a plug is lugged from b to a
+      Night 3   a plug is lugged from a to c
+      Day 4     a plug is lugged from c to a
+      Night 4   a plug is lugged from a to c
+      Day 5     a plug is lugged from c to b
+      Night 5   a plug is lugged from b to c
+
+                 o.......o
+                .       / \\
+               .       a   b
+              .       /     \\
+             o       o      \{D1}
+            .       /       /
+          [c]      /       /
+          .       /       /
+         o       o       o
+          .       \\     /
+           .       \\   /
+            .       \\ /
+             o......(F1)
+
+      F fresh   D damp   o stale   (queen)   \{garden}
+      a vent   [a] plug   -- open loop   .. still air
+
+      The queen breathes easy after 5 days, at par.
+      F1 took 24 steps to end up 4 from its start.
+      Moves: wait b-c c-a a-b b-a a-c c-a a-c c-b b-c
+      """
+  })
+}
+
+test "at another breath, par may be a single day" with scenarios {
+  with_tool(() => {
+    expect printed_by("solve 6 --size small --breath 3") == """
+      Mound 6, small. Par is 1 day.
+      The air moves 3 pockets clockwise by day, and as far back by night.
+      Have the queen's beads fresh and the garden's damp at a dawn.
+
+      Day 1     a plug is lugged from c to b
+      Night 1   a plug is lugged from b to c
+
+                 o-------o
+                /         \\
+               /           \\
+              /             \\
+             o      \{D1}-----o
+            /       /       .
+           /       a       .
+          /       /       .
+         o       o       o
+          \\       \\     .
+           b       \\  [c]
+            \\       \\ .
+            (F1)-----o
+
+      F fresh   D damp   o stale   (queen)   \{garden}
+      a vent   [a] plug   -- open loop   .. still air
+
+      The queen breathes easy after 1 day, at par.
+      F1 took 3 steps to end up 3 from its start.
+      Moves: c-b b-c
+      """
+  })
+}
+
+test "a medium mound is solved at another breath" with scenarios {
+  with_tool(() => {
+    expect printed_by("solve 1 --breath 3") == """
+      Mound 1, medium. Par is 4 days.
+      The air moves 3 pockets clockwise by day, and as far back by night.
+      Have the queen's beads fresh and the garden's damp at a dawn.
+
+      Day 1     the termites rest
+      Night 1   a plug is lugged from b to e
+      Day 2     a plug is lugged from d to b
+      Night 2   a plug is lugged from e to c
+      Day 3     a plug is lugged from b to e
+      Night 3   a plug is lugged from c to b
+      Day 4     a plug is lugged from b to c
+      Night 4   a plug is lugged from c to a
+
+             o..[a]..o
+            .       / \\
+           .       /   \\
+          .       /     \\
+        \{D2}-b---o       o
+          \\               \\
+           \\               c
+            \\               \\
+            \{D1}             o
+              \\             / .
+               d           /  [e]
+                \\         /     .
+                 o       o       o
+                  \\       \\     .
+                   \\       f   .
+                    \\       \\ .
+                    (F1)----(F2)
+
+      F fresh   D damp   o stale   (queen)   \{garden}
+      a vent   [a] plug   -- open loop   .. still air
+
+      The queen breathes easy after 4 days, at par.
+      F1 took 18 steps to end up 4 from its start.
+      Moves: wait b-e d-b e-c b-e c-b b-c c-a
+      """
+  })
+}
+
+test "grow shows the same large mound at another breath, with that breath's par" with scenarios {
+  with_tool(() => {
+    expect printed_by("grow 1 --size large --breath 3") == """
+      Mound 1, large. Par is 2 days.
+      The air moves 3 pockets clockwise by day, and as far back by night.
+      Have the queen's beads fresh and the garden's damp at a dawn.
+
+                 F1------F2
+                /         \\
+               /           \\
+              /             \\
+             o               o
+            . \\               \\
+           .   a               b
+          .     \\               \\
+         o       o---d---o      \{o}
+          .     .         \\       \\
+           c  [e]          \\       \\
+            . .             \\       \\
+             o       o       o      \{o}
+            .       . .       \\     /
+          [f]      g   .       \\   /
+          .       .     .       \\ /
+         o.......o       o       o
+          .               .     .
+           .               .   h
+            .               . .
+             o..[i].(D1)....(D2)
+
+      F fresh   D damp   o stale   (queen)   \{garden}
+      a vent   [a] plug   -- open loop   .. still air
+      """
+  })
+}
+
+test "a hint goes by the breath" with scenarios {
+  with_tool(() => {
+    expect printed_by("hint 308 a-c c-b f-c --breath 1 --level 3") == """
+      Mound 308, medium. Par is 4 days.
+      The air moves 1 pocket clockwise by day, and as far back by night.
+      Have the queen's beads fresh and the garden's damp at a dawn.
+
+      Day 1     a plug is lugged from a to c
+      Night 1   a plug is lugged from c to b
+      Day 2     a plug is lugged from f to c
+
+                     o-------F2
+                    . \\       \\
+                   .   \\       \\
+                  .     \\       \\
+                 o       F1     \{o}
+                .       /       /
+               .       a       /
+              .       /       /
+             o       o      \{o}
+            .       / .       \\
+          [b]      /  [c]      d
+          .       /     .       \\
+         o---e---o       o       o
+          \\               .     /
+           \\               .   /
+            \\               . /
+             D1--f--(o)-----(D2)
+
+      F fresh   D damp   o stale   (queen)   \{garden}
+      a vent   [a] plug   -- open loop   .. still air
+
+      It's dusk, and the mound isn't won yet.
+      F1 took 3 steps to end up 1 from its start.
+      Moves: a-c c-b f-c
+
+      The best win left is 2 over par, in 9 more turns.
+      Night 1: c-b cost 1 day.
+      Day 2: f-c cost 1 day.
+
+      You can play:
+      wait  best     stirs F1, F2, D1, D2
+      b-a   best     stirs F2, D1, D2
+      b-d   +1 day   stirs F1
+      b-e   best     stirs F2, D1, D2
+      b-f   +1 day   stirs F1
+      c-a   +1 day   stirs D1, D2
+      c-d   best     stirs D1, D2
+      c-e   +1 day   stirs F1, F2, D2
+      c-f   +1 day   stirs F1, F2, D2
+
+      Let the termites rest.
+      """
+  })
+}
+
+test "--breath is 1, 2 or 3" with scenarios {
+  with_tool(() => {
+    outcome = run_command(
+      "{each("grow", "play", "solve", "hint")} 1 --breath {each("0", "4", "-1", "1.5", "two")}"
+    )
+    expect outcome.exit_code == 2 and outcome.stdout == "" and outcome.stderr.contains("breath")
+  })
+}
+
+test "the mound's own breath changes nothing that's printed or saved" with scenarios {
+  with_tool(() => {
+    (mound, own) = each(("7 -s small", 2), ("39 -s small", 3), ("1", 3))
+    command =
+      each("grow {mound}", "play {mound} wait", "solve {mound} wait", "hint {mound} wait --level 3")
+    expect printed_by("{command} --breath {own} -o with.svg")
+      == printed_by("{command} -o without.svg")
+    expect read_file("with.svg") is some(saved) and saved == read_file("without.svg")
+  })
+}
+
+test "a breath at which the mound can't be won exits with 2, and saves nothing" with scenarios {
+  with_tool(() => {
+    (mound, breath, own) = each(("5 -s small", 3, 2), ("39 -s small", 2, 3), ("13206", 3, 2))
+    command = each("grow {mound}", "play {mound} wait", "solve {mound}", "hint {mound} --level 3")
+    expect run_command("{command} --breath {breath} -o board.svg") == CommandResult {
+      exit_code: 2,
+      stderr: "mound: this mound can't be won at a breath of {breath}. Its own breath is {own}\n",
+    }
+
+    expect read_file("board.svg") is none
+  })
+}
