@@ -17,6 +17,7 @@ pub table Scale | rows: Int | plugs: Int | pairs: Int | fewest_days: Int | most_
 pub type Puzzle { pub readonly mound: Mound, pub readonly start: Position, answer: List<Move> }
   claim is_shortest_win(@mound, @start, @answer)
   claim game.can_be_won(@mound, @start)
+  claim @start.phase is :day
 
 // It wins, no shorter list of moves does, and it's the first of those that are as short.
 pub spec fn is_shortest_win(mound: Mound, start: Position, moves: [Move]) -> Bool {
@@ -25,7 +26,14 @@ pub spec fn is_shortest_win(mound: Mound, start: Position, moves: [Move]) -> Boo
     and solver.is_first(mound, start, moves)
 }
 
-pub fn Puzzle.par_days(self) -> Int { @answer.size / 2 }
+pub fn Puzzle.par_days(self) -> Int {
+  claim solver.needs_more_than(@mound, @start, 2 * result - 1)
+  claim not game.cannot_win_in(@mound, @start, 2 * result)
+
+  // A game begins and is won at a dawn, so it takes whole days.
+  proof solver.days_and_nights_alternate(@mound, @start, @answer)
+  @answer.size / 2
+}
 
 // A shortest win from a position that the player has come to.
 pub fn Puzzle.answer_from(self, position: Position) -> List<Move> {

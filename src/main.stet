@@ -49,6 +49,10 @@ fn read_moves(words: [Text]) -> List<Move> {
 
 // Nobody is given a mound that can't be won, or another mound in its place.
 fn at_breath(grown: Puzzle, wanted: Breath?) -> Puzzle {
+  claim succeeds
+    == (wanted is none
+      or (wanted is some(asked) and game.can_be_won(grown.mound.with_breath(asked), grown.start)))
+
   breath = wanted else return grown
   grown.with_breath(breath) else fail Stop {
     exit_code: 2,
@@ -88,7 +92,31 @@ fn bead_to_trace(tale: Story, name: Str?) -> Bead {
   }
 }
 
+// The same tunnels, vents and rooms, with the same plugs and beads at the first dawn.
+spec fn begins_as(tale: Story, grown: Puzzle) -> Bool {
+  tale.mound.tunnels == grown.mound.tunnels
+    and tale.mound.queen == grown.mound.queen
+    and tale.mound.garden == grown.mound.garden
+    and tale.start.position == grown.start
+}
+
 fn tell(options: Options) -> Telling {
+  // `--breath` changes how far the air moves, and nothing else about the mound that the seed grows.
+  claim if succeeds {
+    options.command is :grow(seed) | :play(seed, _) | :solve(seed, _) | :hint(seed, _)
+      and result.seed == seed
+  }
+
+  claim if succeeds and growing.grow(result.seed, options.size) returns grown {
+    begins_as(result.tale, grown)
+      and result.tale.mound.breath == (options.breath else grown.mound.breath)
+  }
+
+  // At that breath the mound can be won, and par is the length of a shortest win.
+  claim if succeeds {
+    hints.takes(result.tale.mound, result.tale.start.position, 2 * result.par_days)
+  }
+
   // Whatever the player did first, the story that `solve` tells ends in a win.
   claim if succeeds and options.command is :solve(_, _) {
     result.tale.mound.is_won(result.tale.latest().position)
