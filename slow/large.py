@@ -1,11 +1,11 @@
 #!/usr/bin/env python3
 """Times $PROGRAM on large mounds, and prints the worst runs.
 
-Usage: large.py [FIRST_SEED LAST_SEED GAMES_ON_EACH]
+Usage: large.py [FIRST_SEED LAST_SEED GAMES_ON_EACH [BREATH]]
 
 Each mound is grown, and each of its random games is solved and given a level 3 hint, after a dozen
 moves and after sixty. It fails if a run on one of mounds 100 to 199 takes 250 MB, or 3 seconds of
-processor time, or 5 for a hint. Other seeds have no limit.
+processor time, or 5 for a hint. Other seeds have no limit, and nor has a run with a BREATH.
 
 A child's memory never reads lower than this script's own, about 15 MB. Use time(1) to see below that.
 """
@@ -16,7 +16,7 @@ PROGRAM = os.environ.get("PROGRAM", "tmp/main")
 
 def run(*words):
     """Returns the exit code, all that was printed, the seconds and the megabytes."""
-    child = subprocess.Popen([PROGRAM, *words, "--size", "large"], text=True,
+    child = subprocess.Popen([PROGRAM, *words, "--size", "large", *breath], text=True,
                              stdout=subprocess.PIPE, stderr=subprocess.STDOUT)
     printed = child.stdout.read()
     _, status, used = os.wait4(child.pid, 0)
@@ -29,7 +29,7 @@ def measure(*words):
     command = " ".join(words)
     assert code == 0, f"{command}: {printed}"
     limit = 5 if words[0] == "hint" else 3
-    if 100 <= int(words[1]) <= 199 and (seconds >= limit or megabytes >= 250):
+    if not breath and 100 <= int(words[1]) <= 199 and (seconds >= limit or megabytes >= 250):
         sys.exit(f"{command} took {seconds:.1f} s and {megabytes:.0f} MB")
     runs.append((seconds, megabytes, command))
     return printed
@@ -56,7 +56,8 @@ def random_moves(seed, game, drawn_map, count):
         del moves[bad - 1:], plugs[bad:]
 
 
-first, last, games = map(int, sys.argv[1:] or (0, 999, 3))
+first, last, games = map(int, sys.argv[1:4] or (0, 999, 3))
+breath = ["--breath", sys.argv[4]] if sys.argv[4:] else []
 runs = []
 for seed in map(str, range(first, last + 1)):
     drawn_map = measure("grow", seed).split("\n\n")[1]

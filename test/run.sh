@@ -15,6 +15,7 @@ solve_and_replay() {
 for size in small medium large; do
   for seed in 0 1 18446744073709551615; do
     solve_and_replay $seed --size $size
+    for breath in 1 2 3; do solve_and_replay $seed --size $size --breath $breath; done
   done
 done
 
