@@ -51,6 +51,7 @@
   first of F1, F2, D1, D2. The distance that a detour is compared with ignores the plugs.
 - In the detour's panel, a day's number goes on its arrow, clear of the arrowheads, the other
   numbers, the traced bead and every bead's name. If there's no such spot, the arrow goes without.
+  At a breath of 1 the arrows are short, so that can happen even in a win at par.
 - A move's cost is the days by which it puts off the earliest possible win, counting from the first
   dawn. So the first move after a win always costs something.
 - If my moves end in a win, a hint lists no moves and gives no nudge, in words or picture.

@@ -16,6 +16,7 @@ Build it with `stet build`, which writes tmp/main.
     tmp/main solve 1 b-a wait --trace D2     # the shortest way on from your own moves
     tmp/main hint 1 wait b-e --level 2       # see how you're doing, and get a nudge
     tmp/main grow 7 --size small             # a gentle one to start with
+    tmp/main grow 7 --size small --breath 1  # the same mound, with the air moving 1 pocket
 
 Each command prints a map, as below. Moves always count from the first dawn, so add to your list as
 you go.
@@ -42,7 +43,8 @@ a vent   [a] plug   -- open loop   .. still air
 `-o` also saves a plasticine storyboard, which is best seen in a web browser. Each turn has a panel,
 caught just before the air flows: termites lug the plug, the loop that's opening is orange, and the
 traced bead's next steps are pink. The last panel is that bead's whole detour, gold by day and blue
-by night, with each arrow's day pinned on it. A key at the top explains the marks on that sheet.
+by night, with each arrow's day pinned on it where there's room. A key at the top explains the marks
+on that sheet.
 
 `hint` prints what `play` does, and then advice. A move's cost is the days by which it puts off the
 earliest win.
@@ -53,19 +55,27 @@ earliest win.
 | 2 | Which plug `solve` would lift next, or that it would wait | Termites gathered at that plug, or dozing |
 | 3 | Where that plug goes, and what each allowed move would cost | Footprints to that vent, and a white patch under it |
 
+`--breath` replays a mound with the air moving 1, 2 or 3 pockets, in any command. The mound and its
+first dawn stay the same, and par is the shortest win at that breath, whatever its length. Not every
+mound can be won at every breath, and one that can't is refused. That's so for about a fifth of the
+small mounds, at a breath of 2 or 3, and hardly ever for a bigger one.
+
 `--size` is small (one plug), medium (two, the default) or large (three). Every command grows the
 mound afresh, and nothing is saved between runs. These are the worst that were measured on large
 mounds 0 to 999, and aren't a bound:
 
-| Run | Time | Memory |
-|-|-|-|
-| `grow`, which every `play` repeats | 0.04 s | 3 MB |
-| `solve`, after 12 or 60 random moves | 0.35 s (mound 139) | 7 MB (mound 139) |
-| `hint --level 3`, after the same | 0.6 s (mound 139) | under 20 MB |
+| Run | Time | Memory | With `--breath 1` |
+|-|-|-|-|
+| `grow`, which every `play` repeats | 0.04 s | 3 MB | 0.23 s (mound 638), under 20 MB |
+| `solve`, after 12 or 60 random moves | 0.35 s (mound 139) | 7 MB (mound 139) | 0.85 s (mound 139), under 20 MB |
+| `hint --level 3`, after the same | 0.6 s (mound 139) | under 20 MB | 1.5 s and 20 MB (mound 139) |
 
-The games are slow/large.py's: three on each mound, and thirty on each of mounds 100 to 199.
+The games are slow/large.py's: three on each mound, and thirty on each of mounds 100 to 199. At a
+breath of 1, the median run took 0.05 s or less. With `--breath 2` or `3`, and three games on each
+mound, the worst took 0.21 s.
 
-It exits with 1 for a refused move, 2 for a bad command line, and 3 if the storyboard can't be saved.
+It exits with 1 for a refused move, 2 for a bad command line or a breath at which the mound can't be
+won, and 3 if the storyboard can't be saved.
 
 ## The code
 | In src/ | What it has |
@@ -74,7 +84,7 @@ It exits with 1 for a refused move, 2 for a bad command line, and 3 if the story
 | solver, endgame | A search from the start, and one that works back from the wins to meet it |
 | choices, position_set | The moves that those searches try, and the positions that they remember |
 | proofs/ | Why there's no second loop, no player is stuck, the solver's answer is a shortest one, and a hint's costs add up |
-| digging, growing | Mounds from seeds |
+| digging, growing | Mounds from seeds, and the same mound at another breath |
 | story | A played game, with each bead followed by name |
 | hints | The advice on a game, and how much of it each level gives away |
 | main, notation, report, text_map | The command, and what it prints |
@@ -95,8 +105,12 @@ These hold for every mound and position, in any run that finishes without a pani
 - The solver's answer wins under the player's rules, and no shorter list of moves does. Of the wins
   that are as short, it's the first: waiting comes before any carry, and carries go in the order of
   their vents. If it finds no answer, there's none within the number of turns that it was given.
-- Every puzzle that's grown can be won, and its shortest win is within its size's range for par.
-  The ranges themselves, and the par that's printed, are only tested.
+- Every mound that you're given can be won at the breath that you're playing, and par is the length
+  of a shortest win. At the mound's own breath, that's within its size's range. The ranges
+  themselves, and printing the par, are only tested.
+- The game is played at the breath that you ask for, or else at the mound's own. Its tunnels, vents,
+  rooms and first dawn are those that the seed and the size grow, whatever the breath.
+- A breath of 1, 2 or 3 is refused just when no moves at all would win at it.
 - You're never stuck. Any turn can be taken back in three more, so the mound can still be won after
   any moves.
 - The game that `solve` tells ends in a win, and there's no shorter win from where your moves end.
@@ -130,6 +144,7 @@ It also panics if a bead has taken fewer steps than the shortest way to where it
   the time and memory to finish. test/speed.sh holds a sample of large games to 3 seconds, or 5
   for a hint, and the random ones among them to 250 MB.
 - That a seed always grows the same mound. test/seeds.txt pins 161 of them, in all three sizes.
+- That giving a mound its own breath changes nothing that's printed or saved.
 - That the map and the storyboard show the game: the beads and their names, the plugs, the lit loop,
   its arrows and the captions. They're read back, and compared with a plain replay of sample games.
 - That the storyboard's words aren't painted over, and fit where they're written, going by the
