@@ -91,43 +91,57 @@ won, and 3 if the storyboard can't be saved.
 | art/ | The storyboard |
 
 ## What's proved
-These hold for every mound and position, in any run that finishes without a panic.
+These hold for every mound and position, in any run that finishes without a panic. They're about the
+game inside the program, and the way in and the way out are only tested: that your command line is
+read rightly, that the moves you typed are the ones played, that the command stops only for the
+reasons given above, and that what's printed and drawn is what was worked out.
+
+**The rules**
 - A turn never creates or loses a bead or a plug, and moves no plug but the one you carry.
-- A move is accepted just when it waits or takes a plug to a free vent, and the loop finder gives a
-  loop for the plugs as they then stand. That it gives one whenever it should is only tested.
+- You may wait or carry a plug to a free vent, just when the program then finds an open loop. That
+  it finds one whenever nothing is walled off is only tested. Below, a move or a win means one that
+  the program accepts.
 - That loop runs along the mound's open tunnels, never crosses a plug, and is the only loop that's
-  open. This rests on the checks at run time that are listed below.
-- The beads on that loop move one breath along it, forward by day and back by night, and all the
-  others stay put. That forward is clockwise is only tested.
+  open. This rests on the three checks on a mound, in the next section.
+- The beads on that loop move one breath along it, one way by day and the other by night, and all
+  the others stay put. That the day's way is clockwise is only tested.
 - A day and a night with no plug moved put every bead back in its own pocket.
 - A position is won just when it's dawn, all of the queen's pockets are fresh, and all of the
   garden's are damp.
-- The solver's answer wins under the player's rules, and no shorter list of moves does. Of the wins
-  that are as short, it's the first: waiting comes before any carry, and carries go in the order of
-  their vents. If it finds no answer, there's none within the number of turns that it was given.
+- You're never stuck. Any turn can be taken back in three more, so the mound can still be won after
+  any moves.
+
+**Mounds and breaths**
 - Every mound that you're given can be won at the breath that you're playing, and par is the length
-  of a shortest win. At the mound's own breath, that's within its size's range. The ranges
-  themselves, and printing the par, are only tested.
+  of a shortest win. At the mound's own breath, par is within its size's range. That the ranges are
+  those in NOTES.md is only tested.
 - The game is played at the breath that you ask for, or else at the mound's own. Its tunnels, vents,
   rooms and first dawn are those that the seed and the size grow, whatever the breath.
 - A breath of 1, 2 or 3 is refused just when no moves at all would win at it.
-- You're never stuck. Any turn can be taken back in three more, so the mound can still be won after
-  any moves.
-- The game that `solve` tells ends in a win, and there's no shorter win from where your moves end.
-- The record that the map and the storyboard are drawn from is the game that the rules judged. At
-  each dawn and dusk, every named bead is in one pocket, has the colour that the rules have there,
-  and has flowed round the loop that the plugs left open. Drawing that record is only tested.
+
+**The solver**
+- The solver's answer wins under the player's rules, and no shorter list of moves does. Of the wins
+  that are as short, it's the first: waiting comes before any carry, and carries go in the order of
+  their vents. It finds no answer only if there's none, within any limit on turns that it was given.
+- The game that `solve` shows ends in a win, and there's no shorter win from where your moves end.
+
+**Following a bead**
+- The map and the storyboard are drawn from a record of the game, which agrees with the rules. At
+  each dawn and dusk, every named bead is in one pocket, keeps its colour, and has moved just as the
+  air did.
 - Unless you name a bead, one that has taken no steps is never traced while another named bead has
-  taken some. This rests on the last check below. Counting the steps is only tested.
+  taken some. This rests on the check on a bead's steps, in the next section. Counting the steps is
+  only tested.
+
+**Hints**
 - A hint's count of turns is that of a shortest win. Unless you've won, it lists just the moves that
   the rules accept, in order.
-- After any `best` move, the shortest win is one turn nearer. After any other, it's two turns further
-  than that for each day of the move's cost.
-- None of your moves costs less than nothing, and their costs add up to the days by which your best
+- After any `best` move, the shortest win is one turn nearer. Any other move puts it off by just as
+  many days as its cost says.
+- No move has a cost below zero, and your moves' costs add up to the days by which your best
   remaining win is over par.
-- A nudge is about the first move of the solver's answer. Level 1's advice holds no nudge, level 2's
-  nudge holds no vent to carry the plug to, and only level 3's holds the listed moves' costs. Putting
-  advice into words and pictures is only tested.
+- A nudge is about the move that `solve` would make next. Level 1 gives no nudge, level 2's doesn't
+  say where the plug goes, and only level 3 gives the costs of the moves that you could play.
 
 ## What's checked as the program runs
 The program panics if one of these is false for a mound that it's growing.
