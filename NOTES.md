@@ -1,10 +1,7 @@
 # Notes
 
 ## Open questions about the spec
-- **What if a mound can't be won at the breath that I ask for?** The ticket doesn't say, and it's
-  common: 84 of small mounds 0 to 999 can't be won at a breath of 2, and 129 at 3. Rule 6 forbids
-  giving me such a mound, and rule 14 forbids giving me another. So all four commands refuse it with
-  2, and print or save nothing but the reason. Try `grow 5 --size small --breath 3`.
+None.
 
 ## Rules that must always hold
 1. No bead is ever created or lost.
@@ -25,8 +22,10 @@
     goes.
 13. No termite, pin or tag is on any bead's name.
 14. `--breath` never gives me a different mound, or a different first dawn.
-15. Without `--breath`, or with the mound's own breath, all that's printed and saved is the same as
-    before there was such an option.
+15. Giving a mound its own breath changes nothing that's printed or saved. Without `--breath`, all
+    that's printed is the same as before there was such an option.
+16. If a mound can't be won at the breath that I ask for, all four commands exit with 2 and the
+    reason, and print or save nothing else.
 
 ## Other rules that a player would notice
 - A seed is a whole number from 0 to 2^64 - 1. The seed and the size together choose the mound.

@@ -182,6 +182,10 @@ fn tell(options: Options) -> Telling {
 }
 
 fn main() -> u8 {
+  // A run that's refused prints no report and saves no storyboard.
+  claim before Console.print(_) { tell returned _ }
+  claim before io.save_or_print(_, _) { tell returned _ }
+
   options = cli.read<Options>("mound") catch e { return cli.report(e) }
   telling = tell(options) catch stop {
     return io.report(stop.exit_code, "mound: {system.unquoted_line(stop.message)}")
