@@ -5,6 +5,9 @@ import server/scenarios { CommandResult, read_file, run_command }
 const grown: Str = embed "../test/grow-7.txt"
 const solved: Str = embed "../test/solve-7.txt"
 
+// Each run is a line such as "$ solve 27", and then all that it prints.
+const transcript: Str = embed "../test/printed.txt"
+
 fn with_tool(scene: fn()) { scenarios.run(main, autostart: false, scene) }
 
 // The verdict, the detour and the moves.
@@ -137,6 +140,14 @@ test "--out saves a picture, and prints the same as ever" with scenarios {
   with_tool(() => {
     expect run_command("solve 7 -s small -o board.svg") == CommandResult { stdout: solved }
     expect (read_file("board.svg") else "").starts_with("<svg xmlns=")
+  })
+}
+
+test "games whose storyboards are long or crowded print what they always have" with scenarios {
+  with_tool(() => {
+    (arguments, printed) = each(transcript.split_text("$ ").list()[1..]).cut('\n')
+    expect run_command("{arguments} -o board.svg") == CommandResult { stdout: printed else "" }
+    expect read_file("board.svg") is not none
   })
 }
 
