@@ -59,8 +59,18 @@ class Browser:
 def check(browser, arguments):
     subprocess.run([os.environ["PROGRAM"], *arguments.split(), "-o", "s.svg"], stdout=subprocess.DEVNULL, check=True)
     browser.open("s.svg")
-    narrowest = min(panel["width"] for panel in browser.measure(1920, 1080)["panels"])
-    assert narrowest >= 350, f"{arguments[:40]}: a panel is {narrowest:.0f} pixels wide"
+
+    # A window that's 1080 high may have only 900 left under its toolbars.
+    for window in (1920, 1080), (1920, 900), (1280, 720), (600, 900), (320, 600):
+        page, run = browser.measure(*window), f"{arguments[:40]}, in {window}"
+        assert page["panels"], f"{run}: there are no panels"
+        assert page["sideways"] == 0, f"{run}: it scrolls sideways"
+        for panel in page["panels"]:
+            assert 0 <= panel["left"] and panel["right"] <= page["width"], f"{run}: a panel is off the side"
+            assert 0 <= panel["top"] and panel["bottom"] <= page["height"] + page["down"], f"{run}: a panel is out of reach"
+            if window[0] == 1920:
+                assert panel["width"] >= 350, f"{run}: a panel is {panel['width']:.0f} pixels wide"
+                assert panel["height"] <= page["height"], f"{run}: a panel is taller than the window"
 
 
 chromium = shutil.which("chromium") or shutil.which("google-chrome")
@@ -70,7 +80,10 @@ if not chromium:
 
 browser = Browser(chromium)
 try:
-    check(browser, "play 1" + " wait" * 40)
+    # These have every number of columns, and from one row to hundreds.
+    for waits in *range(14), 40, 1000:
+        check(browser, "play 1" + " wait" * waits)
+    check(browser, "hint 1096 --size large --level 3")
     check(browser, "solve 6 --size large --breath 1")
 finally:
     browser.close()
