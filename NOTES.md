@@ -26,6 +26,8 @@ None.
     that's printed is the same as before there was such an option.
 16. If a mound can't be won at the breath that I ask for, all four commands exit with 2 and the
     reason, and print or save nothing else.
+17. In a browser window of 1920 by 1080, every panel is at least 350 pixels wide and no taller than
+    the window, however long the game. I never scroll sideways, even in a narrower window.
 
 ## Other rules that a player would notice
 - A seed is a whole number from 0 to 2^64 - 1. The seed and the size together choose the mound.
@@ -55,5 +57,6 @@ None.
   dawn. So the first move after a win always costs something.
 - If my moves end in a win, a hint lists no moves and gives no nudge, in words or picture.
 - In a hint's storyboard, the first line of advice takes the place of the verdict as a caption.
+- A storyboard is never enlarged to fill the window, so a panel is at most 560 pixels wide.
 - Every storyboard has a key, to just the marks that are on that sheet.
 - `-o` replaces the file that it names.

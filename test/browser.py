@@ -1,6 +1,6 @@
 #!/usr/bin/env python3
 """Opens $PROGRAM's storyboards in Chromium, and measures how large they're shown."""
-import json, os, pathlib, shutil, subprocess, sys
+import json, os, pathlib, re, shutil, subprocess, sys
 
 # How far the page scrolls, and the box of each panel's backing, in pixels.
 MEASURE = """(() => {
@@ -51,13 +51,17 @@ class Browser:
         return self.call("Runtime.evaluate", expression=MEASURE, returnByValue=True)["result"]["value"]
 
     def close(self):
-        self.tab = {}
-        self.send("Browser.close")
+        self.process.stdin.close()  # Chromium quits when its pipe is closed.
         self.process.wait()
 
 
 def check(browser, arguments):
     subprocess.run([os.environ["PROGRAM"], *arguments.split(), "-o", "s.svg"], stdout=subprocess.DEVNULL, check=True)
+    if len(arguments.split()) > 100:
+        # Chromium takes minutes to copy so many figures, and they have no part in the layout.
+        sheet = pathlib.Path("s.svg")
+        sheet.write_text(re.sub("<use [^>]*/>", "", sheet.read_text()))
+
     browser.open("s.svg")
 
     # A window that's 1080 high may have only 900 left under its toolbars.

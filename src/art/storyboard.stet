@@ -58,7 +58,8 @@ fn panels(telling: Telling, plan: Plan) -> List<Panel> {
   all
 }
 
-// Chooses the width that leaves the fewest gaps in the last row.
+// Chooses the width that leaves the fewest gaps in the last row. With more than five columns, a
+// panel would be under 350 pixels wide in a window of 1920.
 fn columns_for(count: Int) -> Int {
   if count <= 4 { return count }
   [4, 5, 3].min_by(columns => count.round_up(columns) - count) else panic("there are three widths")
@@ -116,8 +117,10 @@ pub fn draw(telling: Telling) -> Text {
     frames.push(frame(panel, x, top + at / columns * (panel_height + gutter)))
   }
 
+  // A browser shows it at its own size, or shrunk to the window's width, and scrolls down it.
   sheet: Html = """
     <svg xmlns="http://www.w3.org/2000/svg" viewBox="0 0 {width} {height}"
+      width="{width}" height="{height}" style="max-width: 100%; height: auto; margin: 0 auto"
       font-family="'Arial Rounded MT Bold', Nunito, 'DejaVu Sans', sans-serif" font-weight="bold"
       text-anchor="middle" stroke-linecap="round" stroke-linejoin="round">
     <title>{telling.heading()}</title>
