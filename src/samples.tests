@@ -3,6 +3,7 @@ import random
 import ./air { Breath }
 import ./game { Air, Mound, Position }
 import ./growing { Puzzle, Scale }
+import ./solver { Solver }
 import ./story { Story }
 import ./tunnels { Passage, Site, Tunnels }
 
@@ -75,6 +76,25 @@ pub fn aimless_game(puzzle: Puzzle, seed: u64, turns: Int) -> Story {
   while tale.turns.size < turns {
     (from, to) = (rng.below(vent_count), rng.below(vent_count))
     tale.play(if rng.chance(0.05) { :wait } else { :carry(from, to) }) catch _ {}
+  }
+
+  tale
+}
+
+// A win at par, with each move drawn from all of those that keep to it.
+pub fn par_game(puzzle: Puzzle, seed: u64) -> Story {
+  var tale = Story(puzzle.mound, puzzle.start), rng = random.new(seed)
+  var search = Solver(puzzle.mound, puzzle.start.beads)
+  for turns_left in reverse 0..2 * puzzle.par_days() {
+    now = tale.latest().position
+    var moves = game.moves_from(now.is_plugged)
+    rng.shuffle(edit moves)
+    best = moves.first_where(move => {
+      next = puzzle.mound.turn(now, move) catch _ { return false }
+      search.solve(next, turns_left) is not none
+    }) else panic("some move keeps to par")
+
+    tale.play(best) catch _ { panic("it was allowed") }
   }
 
   tale

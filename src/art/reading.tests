@@ -202,6 +202,27 @@ pub fn Element.gap_to(self, point: Point) -> F64 {
   max(across, 0.0).hypot(max(down, 0.0))
 }
 
+// Whether a disc is wholly inside a panel's picture, which is 560 by 640 with rounded corners.
+pub fn is_in_frame(middle: Point, radius: F64) -> Bool {
+  nearest = Point { x: middle.x.clamp(26.0, 534.0), y: middle.y.clamp(26.0, 614.0) }
+  nearest.distance(middle) + radius <= 26.0
+}
+
+// Closely spaced points on the straight lines that join these up.
+pub fn dotted(corners: [Point]) -> List<Point> {
+  var points = List<Point>()
+  for at in 1..corners.size {
+    for step in 0..=16 { points.push(corners[at - 1].toward(corners[at], F64(step) / 16.0)) }
+  }
+
+  points
+}
+
+// How far this point is from the nearest of the others.
+pub fn gap(point: Point, others: [Point]) -> F64 {
+  others.map(other => other.distance(point)).min() else F64.infinity()
+}
+
 // The labels that are on top of this point.
 pub fn Picture.words_at(self, point: Point) -> List<Text> {
   @labels().filter(label => label.point().distance(point) < 1.5).map(label => label.words())
