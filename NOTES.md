@@ -28,6 +28,8 @@ None.
     reason, and print or save nothing else.
 17. In a browser window of 1920 by 1080, every panel is at least 350 pixels wide and no taller than
     the window, however long the game. I never scroll sideways, even in a narrower window.
+18. In a win at par, every arrow of the detour has its day, at any breath and whichever bead is
+    traced.
 
 ## Other rules that a player would notice
 - A seed is a whole number from 0 to 2^64 - 1. The seed and the size together choose the mound.
@@ -50,9 +52,12 @@ None.
 - Only fresh and damp beads have names, so only they can be traced. Without `--trace`, it's the one
   that has wasted the most steps. A tie goes to the one that has taken more steps, and then to the
   first of F1, F2, D1, D2. The distance that a detour is compared with ignores the plugs.
-- In the detour's panel, a day's number goes on its arrow, clear of the arrowheads, the other
-  numbers, the traced bead and every bead's name. If there's no such spot, the arrow goes without.
-  At a breath of 1 the arrows are short, so that can happen even in a win at par.
+- In the detour's panel, a day's pin goes on its arrow, inside the panel and clear of the arrowheads,
+  the other pins, the traced bead and every bead's name. If there's no such spot, the arrow goes
+  without, except in a win at par. There the pin stands nearby, and a white line ties it to its arrow.
+- In a win at par, a spot where another arrow of the same colour runs doesn't count as room for a
+  pin, and a repeated step always gets an arrow of its own. In other games, a step's fifth arrow lies
+  on its first.
 - A move's cost is the days by which it puts off the earliest possible win, counting from the first
   dawn. So the first move after a win always costs something.
 - If my moves end in a win, a hint lists no moves and gives no nudge, in words or picture.

@@ -7,6 +7,7 @@ pub const materials: Html = embed "materials.svg"
 // The size of one picture. The filters in materials.svg cover the same area.
 pub const width = 560
 pub const height = 640
+pub const corner_radius = 26
 
 // The size of a named bead, which its name fits inside.
 pub const bead_radius = 17
@@ -30,6 +31,26 @@ pub fn Point.stepped(self, bearing: F64, length: F64) -> Point {
 }
 
 pub fn Point.text(self) -> Text { "{@x.to_fixed(1)} {@y.to_fixed(1)}" }
+
+// How far inside the picture's edge this is. It's negative outside.
+pub fn Point.gap_to_edge(self) -> F64 {
+  corner = F64(corner_radius)
+  across = corner - min(@x, F64(width) - @x)
+  down = corner - min(@y, F64(height) - @y)
+  corner - if across > 0.0 and down > 0.0 { across.hypot(down) } else { max(across, down) }
+}
+
+// How far this is from the straight line between two other points.
+pub fn Point.gap_to_line(self, from: Point, to: Point) -> F64 {
+  (across, down) = (to.x - from.x, to.y - from.y)
+  fraction = ((@x - from.x) * across + (@y - from.y) * down) / (across * across + down * down)
+  @distance(from.toward(to, fraction.clamp(0.0, 1.0)))
+}
+
+// The room that something takes up.
+pub data Disc { middle: Point, radius: Int }
+
+pub fn Disc.gap_to(self, point: Point) -> F64 { @middle.distance(point) - F64(@radius) }
 
 // Path data for a smooth curve through the points, which is a Catmull-Rom spline.
 pub fn curve(points: [Point]) -> Text {
@@ -134,4 +155,16 @@ test "bearings go clockwise, as SVG's rotations do" {
   origin = Point { x: 0.0, y: 0.0 }
   expect origin.bearing(Point { x: 0.0, y: 5.0 }) == 90.0
   expect origin.stepped(90.0, 5.0).text() == "0.0 5.0"
+}
+
+test "the gap to the picture's edge goes round its corners" {
+  points = [(280.0, 300.0), (-5.0, 300.0), (280.0, 630.0), (540.0, 18.0), (560.0, 640.0)]
+  expect points.map(((x, y)) => Point { x, y }.gap_to_edge().to_fixed(0))
+    == ["280", "-5", "10", "16", "-11"]
+}
+
+test "the gap to a line is measured to its side or its nearer end" {
+  (from, to) = (Point { x: 0.0, y: 0.0 }, Point { x: 10.0, y: 0.0 })
+  points = [(5.0, 2.0), (-3.0, 4.0), (17.0, 0.0)]
+  expect points.map(((x, y)) => Point { x, y }.gap_to_line(from, to)) == [2.0, 5.0, 7.0]
 }

@@ -215,10 +215,11 @@ pub fn of_ending(tale: Story, plan: Plan, traced: Bead, nudge: Nudge?) -> Html {
 }
 
 // The ending again, dimmed, with the traced bead's whole journey laid over it.
-pub fn of_detour(tale: Story, plan: Plan, traced: Bead) -> Html {
+pub fn of_detour(tale: Story, plan: Plan, traced: Bead, is_at_par: Bool) -> Html {
   now = tale.latest()
   end = plan.pockets[story.pocket_of(now.beads, traced)]
-  legs = thread.whole_journey(tale, plan, traced)
+  legs = thread.whole_journey(tale, plan, traced, is_at_par)
+  (tethers, pins) = thread.pins(legs, named_spots(tale, plan, now), end, is_at_par)
   Html.join([
     scenery(tale, plan, last_sky(tale)),
     beads(tale, plan, now, traced),
@@ -231,8 +232,9 @@ pub fn of_detour(tale: Story, plan: Plan, traced: Bead) -> Html {
       bead_at(tale, traced, end),
     ]),
     thread.arrows(legs),
+    tethers,
     names(tale, plan, now),
-    thread.pins(legs, named_spots(tale, plan, now), end),
+    pins,
   ])
 }
 

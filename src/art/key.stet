@@ -16,6 +16,7 @@ pub table Mark | sign: Str          | meaning: Str {
   day_arrow    | "stroke='#ffe14d'" | "Gold arrow: its way by day"
   night_arrow  | "stroke='#6f7dff'" | "Blue arrow: its way by night"
   pin          | "class='pin'"      | "Pin: the number of that day or night"
+  tether       | "class='tether'"   | "White line: the arrow that a pin is for"
   socket       | "'#socket'"        | "Red dots: where a plug goes"
   crowd        | "gatherer'"        | "Termites round a plug: lift this one next"
   patch        | "'#patch'"         | "White patch: carry it to this vent"
@@ -38,6 +39,7 @@ fn sample(mark: Mark, at: Point) -> Html {
     :day_arrow => thread.arrow([left, right], :day)
     :night_arrow => thread.arrow([left, right], :night)
     :pin => thread.pin(at, 1, :day)
+    :tether => thread.tether(left, right)
     :socket => "{termites.footprints([left, at])}{rolled([stamp("socket", right, scale: 0.9)])}"
     :patch => rolled([stamp("patch", at, scale: 0.75)])
     :crowd => rolled([

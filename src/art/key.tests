@@ -1,5 +1,5 @@
 import ../plain
-import ./reading { Board, each_board, played }
+import ./reading { Board, board_of, each_board, played, solved }
 
 // What each entry is about, which comes before its colon.
 fn subjects(board: Board) -> List<Text> {
@@ -36,6 +36,10 @@ test "the key has just the marks that the game calls for" {
     ("White patch", nudge is some(:carry(_, _))),
   ]
   expect subjects(board) == wanted.filter(it => it.1).map(it => it.0)
+}
+
+test "the key explains a tether, on a sheet that has one" {
+  expect subjects(board_of(solved(490, :medium, [], 2))).has("White line")
 }
 
 test "each entry shows its own mark, and no other" {

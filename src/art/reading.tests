@@ -212,7 +212,9 @@ pub fn is_in_frame(middle: Point, radius: F64) -> Bool {
 pub fn dotted(corners: [Point]) -> List<Point> {
   var points = List<Point>()
   for at in 1..corners.size {
-    for step in 0..=16 { points.push(corners[at - 1].toward(corners[at], F64(step) / 16.0)) }
+    for step in 0..=16 {
+      points.push(corners[at - 1].toward(corners[at], F64(step) / 16.0))
+    }
   }
 
   points

@@ -47,7 +47,8 @@ fn panels(telling: Telling, plan: Plan) -> List<Panel> {
   })
 
   if not tale.turns.is_empty() {
-    picture = cutaway.of_detour(tale, plan, traced)
+    is_at_par = tale.is_won() and tale.turns.size == 2 * telling.par_days
+    picture = cutaway.of_detour(tale, plan, traced, is_at_par)
     all.push(Panel {
       picture,
       title: "{telling.traced_name()}'s detour",
@@ -74,7 +75,7 @@ fn line(text: Str, width: Int, y: Int, size: Int, colour: Str) -> Html {
 fn frame(panel: Panel, x: Int, y: Int) -> Html {
   """
     <g class="panel" transform="translate({x} {y})">
-    <rect width="{clay.width}" height="{panel_height}" rx="26" fill="{cream}"/>
+    <rect width="{clay.width}" height="{panel_height}" rx="{clay.corner_radius}" fill="{cream}"/>
     <g clip-path="url(#frame)">{panel.picture}</g>
     {line(panel.title, clay.width, clay.height + 22, 25, "#a3401b")}
     {line(panel.caption, clay.width, clay.height + 50, 17, "#4a2c1c")}
@@ -126,7 +127,7 @@ pub fn draw(telling: Telling) -> Text {
     <title>{telling.heading()}</title>
     <defs>
     {clay.materials}
-    <clipPath id="frame"><rect width="{clay.width}" height="{clay.height}" rx="26"/></clipPath>
+    <clipPath id="frame"><rect width="{clay.width}" height="{clay.height}" rx="{clay.corner_radius}"/></clipPath>
     <g id="model">{model.sculpt(edit rng, telling.tale.mound, plan)}</g>
     </defs>
     <rect width="{width}" height="{height}" fill="#3a2720"/>

@@ -2,7 +2,7 @@
 import markup
 import ../air { Phase, Pocket }
 import ../story { Bead, Story }
-import ./clay { Point, coil, curve, disc, fitted_label, rolled, stamp }
+import ./clay { Disc, Point, coil, curve, disc, fitted_label, rolled, stamp }
 import ./model { Plan }
 
 pub const pink = "#ff4fa3"
@@ -11,6 +11,9 @@ const halo_radius = 24
 const name_radius = 14
 const pin_radius = 11
 const dart_radius = 8
+const shaft_radius = 4
+const tether_radius = 3
+const knot_radius = 5
 
 table colours(phase: Phase) -> (Str, Str) {
   :day   => ("#ffe14d", "#2b1a12")
@@ -53,23 +56,43 @@ pub type Leg { day: Int, phase: Phase, points: List<Point> }
 
 fn Leg.tip(self) -> Point { @points[@points.size - 1] }
 
+fn Leg.spots(self) -> List<Point> { clay.spots_along(@points) }
+
+// What the arrowhead covers, as a disc and its three corners.
+fn Leg.head(self) -> List<Disc> {
+  heading = @points[@points.size - 2].bearing(@tip())
+  corners = [(0.0, 10.8), (125.0, 14.7), (-125.0, 14.7)]
+  corners.map(((angle, reach)) => Disc {
+    middle: @tip().stepped(heading + angle, reach),
+    radius: 0,
+  }) + [Disc { middle: @tip(), radius: dart_radius }]
+}
+
 // A leg for each turn in which the bead moved.
-pub fn whole_journey(tale: Story, plan: Plan, bead: Bead) -> List<Leg> {
-  var legs = List<Leg>(), passes = Map<(Pocket, Pocket), Int>()
-  for index, turn in tale.turns {
+pub fn whole_journey(tale: Story, plan: Plan, bead: Bead, is_at_par: Bool) -> List<Leg> {
+  var laned = List<(Int, Int)>(), passes = Map<(Pocket, Pocket), Int>(), lanes = 0
+  for index in 0..tale.turns.size {
     leg = tale.leg(bead, index)
     if leg.size == 1 { continue }
 
-    // A leg that repeats a step swings wider than the last did. A long game reuses the four lanes.
+    // A leg that repeats a step swings wider than the last did. A long game reuses four lanes, but
+    // in a win at par no arrow may hide another.
     steps = List.filled_by(leg.size - 1, at => (leg[at], leg[at + 1]))
     var lane = 0
     for step in steps { lane = max(lane, passes.get_or_insert(step, 0)) }
     for step in steps { passes[step] = lane + 1 }
-    points = alongside(plan, leg, 11.0 + 15.0 * F64(lane % 4))
-    legs.push(Leg { day: turn.day, phase: turn.phase, points })
+    if not is_at_par { lane %= 4 }
+    laned.push((index, lane))
+    lanes = max(lanes, lane + 1)
   }
 
-  legs
+  // The picture has room for five lanes beside any tunnel, so more than that are squeezed.
+  spacing = if lanes <= 5 { 15.0 } else { 60.0 / F64(lanes - 1) }
+  laned.map(((index, lane)) => Leg {
+    day: tale.turns[index].day,
+    phase: tale.turns[index].phase,
+    points: alongside(plan, tale.leg(bead, index), 11.0 + spacing * F64(lane)),
+  })
 }
 
 // Gold by day, and blue by night.
@@ -87,23 +110,102 @@ pub fn pin(spot: Point, day: Int, phase: Phase) -> Html {
   "<g class='pin'>{rolled([disc(spot, pin_radius, colour)])}{number}</g>"
 }
 
-// Pins each leg's day on its arrow, at the first spot that's clear of the arrowheads, the other
-// pins, the `named` beads' names and the halo at the journey's `end`. In a long game an arrow may
-// have no such spot, and then it goes without.
-pub fn pins(legs: [Leg], named: [Point], end: Point) -> Html {
-  var taken: List<(Point, Int)> = [(end, halo_radius)], all = List<Html>()
-  for bead in named { taken.push((bead, name_radius)) }
-  for leg in legs { taken.push_unique((leg.tip(), dart_radius)) }
-  for leg in legs {
-    spot = clay.spots_along(leg.points).first_where(it => has_room(it, taken)) else continue
-    taken.push((spot, pin_radius))
-    all.push(pin(spot, leg.day, leg.phase))
-  }
-
-  Html.join(all)
+// Ties the pin at this spot to its arrow, with a knot at the tether's foot.
+pub fn tether(spot: Point, foot: Point) -> Html {
+  line = "M{spot.text()}L{foot.text()}"
+  edging = [coil(line, "#2b1a12", 5), disc(foot, knot_radius, "#2b1a12")]
+  "<g class='tether'>{edging}{coil(line, "#fff", 2)}{disc(foot, 3, "#fff")}</g>"
 }
 
-// Whether a pin here would leave a gap round each of these discs, given by middle and radius.
-fn has_room(spot: Point, taken: [(Point, Int)]) -> Bool {
-  taken.all(((middle, radius)) => middle.distance(spot) > F64(radius + pin_radius + 2))
+// Pins each leg's day on its arrow, clear of the arrowheads, the other pins, the `named` beads'
+// names and the halo at the journey's `end`. If an arrow has no such spot, then in a win at par its
+// pin stands nearby on a tether, and in any other game it goes without.
+// Returns the tethers, which go under the names, and then the pins.
+pub fn pins(legs: [Leg], named: [Point], end: Point, is_at_par: Bool) -> (Html, Html) {
+  var taken = named.map(middle => Disc { middle, radius: name_radius })
+  taken.push(Disc { middle: end, radius: halo_radius })
+  for part in legs.flat_map(leg => leg.head()) { taken.push_unique(part) }
+
+  var spots = List<Point?>()
+  for leg in legs {
+    free = leg.spots().filter(spot => has_room(spot, taken))
+    spot = if is_at_par { plainest(free, rivals_of(leg, legs)) } else { free.first() }
+    if spot is some(middle) { taken.push(Disc { middle, radius: pin_radius }) }
+    spots.push(spot)
+  }
+
+  var tethers = List<Html>(), all = List<Html>()
+  for at, leg in legs {
+    if spots[at] is some(spot) {
+      all.push(pin(spot, leg.day, leg.phase))
+    } else if is_at_par {
+      (spot, foot) = place_nearby(leg, legs, taken)
+      taken.push(Disc { middle: spot, radius: pin_radius })
+      for step in 0..8 {
+        taken.push(Disc { middle: foot.toward(spot, F64(step) / 8.0), radius: tether_radius })
+      }
+
+      tethers.push(tether(spot, foot))
+      all.push(pin(spot, leg.day, leg.phase))
+    }
+  }
+
+  (Html.join(tethers), Html.join(all))
+}
+
+// Whether a pin here would be inside the picture, and leave a gap round all that's taken.
+fn has_room(spot: Point, taken: [Disc]) -> Bool {
+  reach = F64(pin_radius + 2)
+  spot.gap_to_edge() > reach and taken.all(disc => disc.gap_to(spot) > reach)
+}
+
+// The spots on the other arrows of a leg's colour, which its pin might seem to be for.
+fn rivals_of(leg: Leg, legs: [Leg]) -> List<Point> {
+  legs.filter(other => other.phase == leg.phase and other != leg).flat_map(other => other.spots())
+}
+
+// How deeply a disc cuts into the arrows that run through these spots.
+fn overlap(middle: Point, radius: Int, shafts: [Point]) -> F64 {
+  var deepest = 0.0
+  for spot in shafts {
+    deepest = max(deepest, F64(radius + shaft_radius) - spot.distance(middle))
+  }
+
+  deepest
+}
+
+// The spot where a pin cuts least into its rivals, unless it would seem to be on one even there.
+fn plainest(spots: [Point], rivals: [Point]) -> Point? {
+  best = try spots.min_by(spot => overlap(spot, pin_radius, rivals))
+  if overlap(best, pin_radius, rivals) < 6.0 { some(best) } else { none }
+}
+
+// A spot for a pin that has no room on its leg, and the foot of its tether. It weighs the tether's
+// length against all that would make it hard to follow, and above all against touching a rival.
+fn place_nearby(leg: Leg, legs: [Leg], taken: [Disc]) -> (Point, Point) {
+  rivals = rivals_of(leg, legs)
+  others = legs.filter(other => other != leg).flat_map(other => other.spots())
+  var best: (Point, Point)? = none, least = F64.infinity()
+  for foot in leg.spots() {
+    doubt = 100.0 * overlap(foot, knot_radius, rivals) + 20.0 * overlap(foot, knot_radius, others)
+    for length in 26..200 by 6 {
+      if doubt + F64(length) >= least { break }
+      for bearing in 0..360 by 10 {
+        spot = foot.stepped(F64(bearing), F64(length))
+        if not has_room(spot, taken) { continue }
+        cost = doubt + F64(length) + clutter(spot, foot, others, taken)
+        if cost < least { (best, least) = (some((spot, foot)), cost) }
+      }
+    }
+  }
+
+  best else panic("a win at par has far too few arrows to fill the picture")
+}
+
+// How badly a pin and its tether would run over other arrows, and into all that's taken.
+fn clutter(spot: Point, foot: Point, shafts: [Point], taken: [Disc]) -> F64 {
+  crossed = shafts.count(it => it.gap_to_line(spot, foot) < F64(shaft_radius))
+  grazed =
+    taken.sum(it => max(F64(it.radius + tether_radius) - it.middle.gap_to_line(spot, foot), 0.0))
+  5.0 * F64(crossed) + 40.0 * grazed + 20.0 * overlap(spot, pin_radius, shafts)
 }

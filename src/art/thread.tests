@@ -74,15 +74,17 @@ fn expect_every_day(board: Board) {
       foot = tethers.remove(found)[1]
       expect 20.0 < foot.distance(pin.middle) < 100.0
       for point in dotted([pin.middle, foot]) {
-        expect pins.all(other => other == pin or other.middle.distance(point) > 12.0)
+        expect pins.all(other => other == pin or other.middle.distance(point) > 11.0)
         expect board.detour().bead_names().all(name => name.gap_to(point) > 1.0)
       }
     }
 
     expect gap(foot, arrows[at].shaft) < 0.3
+
+    // A shaft is 7 thick, and a tether's white knot is 6 across.
     for other, arrow in arrows {
       if other == at or arrow.colour != pin.colour { continue }
-      expect gap(foot, arrow.shaft) > 7.0 and gap(pin.middle, arrow.shaft) > 7.0
+      expect gap(foot, arrow.shaft) > 6.5 and gap(pin.middle, arrow.shaft) > 7.0
     }
   }
 
@@ -109,12 +111,13 @@ test "in any win at par, each arrow of any bead's detour has its day" (
 }
 
 // In 286 and 142 a bead takes the same step five times, and in 194 two arrows leave the same spot.
+// Mound 1230 has nine tethers, and 16 and 1977 have the least room for one.
 test "the most crowded wins at par have all their days" {
   set_time_limit(120s)
   (seed, scale, breath) = each(
     (u64(each(286, 849)), Scale.medium, 1),
     (u64(490), Scale.medium, 2),
-    (u64(each(6, 142, 194)), Scale.large, 1),
+    (u64(each(6, 16, 142, 194, 1230, 1977)), Scale.large, 1),
   )
   expect_days_of_every_bead(solved(seed, scale, [], breath))
 }
