@@ -2,7 +2,9 @@ import ../growing { Scale }
 import ../hints { Advice }
 import ../report { Telling }
 import ../samples { puzzle_of }
-import ./reading { Board, Element, Picture, board_of, each_board, each_busy_board, solved }
+import ./reading {
+  Board, Element, Picture, board_of, each_board, each_busy_board, is_in_frame, solved,
+}
 
 // The left, top, right and bottom of each figure in materials.svg that has a termite in it.
 table bounds(href: Str) -> (Int, Int, Int, Int)? {
@@ -111,4 +113,16 @@ test "level 1 adds nothing to the ending, level 2 just termites, and level 3 the
       expect trail.starts_with("M{vents[from].text()}C") and trail.ends_with(" {vents[to].text()}")
     }
   }
+}
+
+fn expect_termites_in_frame(board: Board) {
+  for panel in board.panels {
+    expect trodden(panel).first_where(point => not is_in_frame(point, 0.0)) is none
+    expect panel.figures("plug").all(plug => is_in_frame(plug.point(), 22.5))
+  }
+}
+
+test "a crew whose vents are at the mound's side stays inside its panel" {
+  (seed, scale) = each((u64(27), Scale.medium), (u64(478), Scale.large))
+  expect_termites_in_frame(board_of(solved(seed, scale, [])))
 }
