@@ -3,7 +3,7 @@ import random
 import ../air { Breath }
 import ../game { Move }
 import ../growing { Scale }
-import ../hints { Level }
+import ../hints { Advice, Level, Nudge }
 import ../notation { read_move }
 import ../plain { Scene }
 import ../report { Telling }
@@ -74,6 +74,32 @@ pub fn board_of(telling: Telling) -> Board {
 // The same game's storyboard, with advice.
 pub fn Board.hinted(self, level: Level) -> Board {
   board_of(Telling { ..@telling, advice: hints.advise(@telling.tale, level) })
+}
+
+// The same game's storyboard with this nudge, whether or not it's good advice.
+pub fn Board.nudged(self, nudge: Nudge) -> Board {
+  turns_to_win = List.filled(@telling.tale.turns.size + 1, Size(1))
+  board_of(Telling { ..@telling, advice: Advice { turns_to_win, offers: [], nudge } })
+}
+
+// A game that's drawn at random.
+pub data Game { seed: u64, scale: Scale, breath: Breath, turns: Turns }
+pub type Turns = Int where 0 <= it <= 6
+
+// Its storyboards: with a nudge to carry each plug from where the moves end, and played on to a
+// win. There are none if the mound can't be won at that breath.
+pub fn Game.boards(self) -> List<Board> {
+  if growing.grow(@seed, @scale).with_breath(@breath) is none { return [] }
+  so_far = board(@seed, @scale, @turns, false, @breath)
+  now = so_far.telling.tale.latest().position
+  var all: List<Board> = [board(@seed, @scale, @turns, true, @breath)]
+  for from, is_plugged in now.is_plugged {
+    if not is_plugged { continue }
+    to = now.is_plugged.find(false) else panic("some vent is free")
+    all.push(so_far.nudged(:carry(from, to)))
+  }
+
+  all
 }
 
 pub fn played(seed: u64, scale: Scale, moves: Str) -> Board {

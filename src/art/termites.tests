@@ -3,7 +3,7 @@ import ../hints { Advice }
 import ../report { Telling }
 import ../samples { puzzle_of }
 import ./reading {
-  Board, Element, Picture, board_of, each_board, each_busy_board, is_in_frame, solved,
+  Board, Element, Game, Picture, board_of, each_board, each_busy_board, is_in_frame, solved,
 }
 
 // The left, top, right and bottom of each figure in materials.svg that has a termite in it.
@@ -125,4 +125,12 @@ fn expect_termites_in_frame(board: Board) {
 test "a crew whose vents are at the mound's side stays inside its panel" {
   (seed, scale) = each((u64(27), Scale.medium), (u64(478), Scale.large))
   expect_termites_in_frame(board_of(solved(seed, scale, [])))
+}
+
+test "in any game, every termite and plug is inside its panel, and off the names" (game: Game) {
+  set_time_limit(120s)
+  for board in game.boards() {
+    expect_termites_in_frame(board)
+    expect_names_untrodden(board)
+  }
 }
