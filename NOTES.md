@@ -30,6 +30,7 @@ None.
     the window, however long the game. I never scroll sideways, even in a narrower window.
 18. In a win at par, every arrow of the detour has its day, at any breath and whichever bead is
     traced.
+19. Every termite, and any plug that it lugs, is wholly inside its panel.
 
 ## Other rules that a player would notice
 - A seed is a whole number from 0 to 2^64 - 1. The seed and the size together choose the mound.

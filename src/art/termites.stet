@@ -4,15 +4,27 @@ import ../game { Mound, Vent }
 import ./clay { Point, curve, rolled, stamp }
 import ./model { Plan }
 
-// How far the point is from a crew that's at this spot, or from the plug on their backs.
+// How far a crew and the plug on their backs reach from their spot.
+const crew_side = 47.0
+const crew_top = 17.0
+const crew_bottom = 35.0
+
+// How far the point is from a crew that's at this spot.
 fn gap_to_crew(spot: Point, point: Point) -> F64 {
-  across = (point.x - spot.x).abs() - 47.0
-  down = max(spot.y - 17.0 - point.y, point.y - spot.y - 35.0)
+  across = (point.x - spot.x).abs() - crew_side
+  down = max(spot.y - crew_top - point.y, point.y - spot.y - crew_bottom)
   max(across, 0.0).hypot(max(down, 0.0))
 }
 
-// Where the crew is caught on its way. It's never on one of the `named` beads, and it keeps clear
-// of the others and the vents if that isn't far off its course.
+// Whether a crew at this spot is wholly in the picture, with room for its shadow.
+fn is_crew_inside(spot: Point) -> Bool {
+  [-crew_side, crew_side].all(x => {
+    [-crew_top, crew_bottom].all(y => spot.shifted(x, y).gap_to_edge() > 4.0)
+  })
+}
+
+// Where the crew is caught on its way. It's inside the picture and never on one of the `named`
+// beads, and it keeps clear of the others and the vents if that isn't far off its course.
 fn resting_place(mound: Mound, plan: Plan, named: [Point], from: Point, to: Point) -> Point {
   obstacles = plan.pockets + mound.tunnels.vents.map(vent => plan.middle(vent))
   var spots = List<Point>()
@@ -25,6 +37,7 @@ fn resting_place(mound: Mound, plan: Plan, named: [Point], from: Point, to: Poin
     }
   }
 
+  spots.retain(is_crew_inside)
   spots.retain(spot => named.all(bead => gap_to_crew(spot, bead) > F64(clay.bead_radius)))
   spots.min_by(spot => {
     crowding = obstacles.sum(obstacle => max(56.0 - obstacle.distance(spot), 0.0))
