@@ -1,5 +1,5 @@
 import ../plain { in_flow_order }
-import ./reading { Board, Element, Picture, each_board }
+import ./reading { Board, Element, Picture, dotted, each_board, gap, trodden }
 
 const orange = "#f08a24"
 const pink = "#ff4fa3"
@@ -68,6 +68,58 @@ test "the loop that's lit is the one the move leaves open, and its arrows go the
     steps = steps_along(ring + [ring[0]]).filter(((a, b)) => not vents.any(it => it.joins(a, b)))
     expect_arrows(board, arrows_on(panel, orange), steps)
   }
+}
+
+// Whether an arrow is big enough to make out, and is clear of the beads, plugs, termites and words.
+fn is_plain_to_see(panel: Picture, at: Int) -> Bool {
+  arrow = panel.elements[at]
+  corners =
+    [(-4.0, -6.0), (4.0, 0.0), (-4.0, 6.0)].map(((x, y)) => arrow.applied_to(Point { x, y }))
+  (line, scale) = (dotted(corners), corners[0].distance(corners[2]) / 12.0)
+  var discs = panel.figures("plug").map(plug => (plug.point(), 21.0))
+  discs.extend(trodden(panel).map(point => (point, 3.0)))
+  for element in panel.elements {
+    if element.attribute("fill") == pink { discs.push((element.point(), element.number("r"))) }
+    radius = match element.attribute("href") {
+      "#bead" => 15.0
+      "#rim" => 17.4
+      else => continue
+    }
+
+    discs.push(
+      (element.point(), element.applied_to(Point { x: radius, y: 0.0 }).distance(element.point()))
+    )
+  }
+
+  // Lines that are painted later might run over it.
+  scale > 0.69
+    and discs.all(((middle, radius)) => gap(middle, line) > radius + 2.25 * scale)
+    and panel.labels().all(label => line.all(point => label.gap_to(point) > 2.25 * scale))
+    and not panel.elements[at..].any(element => element.source.starts_with("path "))
+}
+
+fn expect_air_shown(board: Board) {
+  turns = board.telling.tale.turns.size
+  for index, panel in board.panels[..turns + 1] {
+    ring = in_flow_order(board.scenes[min(index + 1, turns)].ring, index)
+    var is_shown = false
+    for at, arrow in panel.elements {
+      if arrow.attribute("href") != "#arrow" { continue }
+      expect steps_along(ring + [ring[0]]).any(((a, b)) => {
+        (from, to) = (board.plan.pockets[a], board.plan.pockets[b])
+        slack = from.distance(arrow.point()) + arrow.point().distance(to) - from.distance(to)
+        slack < 0.01 and arrow.heads(from, to)
+      })
+
+      is_shown = is_shown or is_plain_to_see(panel, at)
+    }
+
+    expect is_shown
+  }
+}
+
+test "a loop that's all vents shows the air's way" {
+  expect_air_shown(reading.played(26, :large, ""))
 }
 
 test "the pink thread is the traced bead's next steps" {

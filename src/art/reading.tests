@@ -228,6 +228,37 @@ pub fn Element.gap_to(self, point: Point) -> F64 {
   max(across, 0.0).hypot(max(down, 0.0))
 }
 
+// The left, top, right and bottom of each figure in materials.svg that has a termite in it.
+table bounds(href: Str) -> (Int, Int, Int, Int)? {
+  "#termite"                         => (-20, -22, 23, 1)
+  "#gatherer" or "#flipped-gatherer" => (-20, -12, 23, 12)
+  "#sleeper"                         => (-20, -41, 33, 7)
+  "#crew"                            => (-39, -14, 37, 29)
+  else                               => none
+}
+
+// Closely spaced points all over the picture's termites, and the plug that they carry.
+pub fn trodden(panel: Picture) -> List<Point> {
+  var points = List<Point>()
+  for at, element in panel.elements {
+    (left, top, right, bottom) = bounds(element.attribute("href")) else continue
+    for across in 0..=8 {
+      for down in 0..=4 {
+        point = element.applied_to(Point {
+          x: F64(left + (right - left) * across / 8),
+          y: F64(top + (bottom - top) * down / 4),
+        })
+
+        // A crew is placed by the group that it's in.
+        is_crew = element.attribute("href") == "#crew"
+        points.push(if is_crew { panel.elements[at - 1].applied_to(point) } else { point })
+      }
+    }
+  }
+
+  points
+}
+
 // Whether a disc is wholly inside a panel's picture, which is 560 by 640 with rounded corners.
 pub fn is_in_frame(middle: Point, radius: F64) -> Bool {
   nearest = Point { x: middle.x.clamp(26.0, 534.0), y: middle.y.clamp(26.0, 614.0) }
