@@ -1,5 +1,7 @@
+import random
+import ../growing
 import ../plain { in_flow_order }
-import ./reading { Board, Element, Picture, dotted, each_board, gap, trodden }
+import ./reading { Board, Element, Game, Picture, dotted, each_board, gap, trodden }
 
 const orange = "#f08a24"
 const pink = "#ff4fa3"
@@ -91,11 +93,14 @@ fn is_plain_to_see(panel: Picture, at: Int) -> Bool {
     )
   }
 
-  // Lines that are painted later might run over it.
+  // The pink line or the footprints may be painted over it.
+  for later in panel.elements[at..].filter(element => element.source.starts_with("path ")) {
+    discs.extend(later.course().map(point => (point, later.number("stroke-width") / 2.0)))
+  }
+
   scale > 0.69
     and discs.all(((middle, radius)) => gap(middle, line) > radius + 2.25 * scale)
     and panel.labels().all(label => line.all(point => label.gap_to(point) > 2.25 * scale))
-    and not panel.elements[at..].any(element => element.source.starts_with("path "))
 }
 
 fn expect_air_shown(board: Board) {
@@ -120,6 +125,27 @@ fn expect_air_shown(board: Board) {
 
 test "a loop that's all vents shows the air's way" {
   expect_air_shown(reading.played(26, :large, ""))
+}
+
+test "in any game, each lit loop has an arrow in plain view, and none points wrong" (game: Game) {
+  set_time_limit(120s)
+  for board in game.boards() { expect_air_shown(board) }
+}
+
+test "the tightest loops have an arrow in plain view, with every named bead on them" (seed: u64) {
+  set_time_limit(120s)
+  mound = growing.grow(seed, :large).mound
+  var rng = random.new(seed)
+  for is_plugged in mound.pluggings() {
+    var pockets = copy (mound.open_loop(is_plugged) else panic("it has a loop")).pockets
+    if pockets.size > 5 { continue }
+    rng.shuffle(edit pockets)
+    board = reading.staged(seed, :large, mound, is_plugged, pockets)
+    expect_air_shown(board)
+    for vent in 0..is_plugged.size {
+      if is_plugged[vent] { expect_air_shown(board.nudged(:lift(vent))) }
+    }
+  }
 }
 
 test "the pink thread is the traced bead's next steps" {

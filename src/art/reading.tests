@@ -1,7 +1,7 @@
 // Reads a storyboard back from its SVG, so that tests see what a player would.
 import random
 import ../air { Breath }
-import ../game { Move }
+import ../game { Air, Mound, Move, Position }
 import ../growing { Scale }
 import ../hints { Advice, Level, Nudge }
 import ../notation { read_move }
@@ -102,6 +102,17 @@ pub fn Game.boards(self) -> List<Board> {
   all
 }
 
+// A one-panel storyboard with these plugs, and with the named beads in the first of these pockets.
+pub fn staged(seed: u64, scale: Scale, mound: Mound, is_plugged: [Bool], pockets: [Size]) -> Board {
+  var beads = List.filled(mound.tunnels.sites.size, Air.stale)
+  for at, pocket in pockets.first_items(2 * scale.pairs) {
+    beads[pocket] = if at % 2 == 0 { :fresh } else { :damp }
+  }
+
+  tale = Story(mound, Position { beads, is_plugged, phase: :day })
+  board_of(Telling { seed, scale, par_days: 4, tale, traced: tale.wanderer() })
+}
+
 pub fn played(seed: u64, scale: Scale, moves: Str) -> Board {
   puzzle = growing.grow(seed, scale)
   var tale = Story(puzzle.mound, puzzle.start)
@@ -197,8 +208,15 @@ pub fn Picture.places_of(self, name: Str) -> List<Text> {
 
 // The points in a path's data, including a curve's control points.
 pub fn points_in(path: Str) -> List<Point> {
-  numbers = path.replace("M", " ").replace("C", " ").words().filter_map(word => word.to_float())
+  numbers = path.replace("M", " ").replace("C", " ").replace("L", " ").words().filter_map(word => word.to_float())
   List.filled_by(numbers.size / 2, at => Point { x: numbers[2 * at], y: numbers[2 * at + 1] })
+}
+
+// Closely spaced points along a path, which is all curves or all straight lines.
+pub fn Element.course(self) -> List<Point> {
+  points = points_in(@attribute("d"))
+  if not @attribute("d").has('C') { return dotted(points) }
+  clay.spots_along(List.filled_by(points.size / 3 + 1, step => points[3 * step]))
 }
 
 // The paths that are drawn in this colour.

@@ -19,11 +19,10 @@ fn arrows_in(detour: Picture) -> List<DrawnArrow> {
   var all = List<DrawnArrow>()
   for at, dart in detour.elements {
     if dart.attribute("href") != "#dart" { continue }
-    path = reading.points_in(detour.elements[at - 1].attribute("d"))
     head = [(9.0, 0.0), (-7.0, -10.0), (-7.0, 10.0), (9.0, 0.0)]
     all.push(DrawnArrow {
       colour: dart.attribute("fill"),
-      shaft: clay.spots_along(List.filled_by(path.size / 3 + 1, step => path[3 * step])),
+      shaft: detour.elements[at - 1].course(),
       head: dotted(head.map(((x, y)) => dart.applied_to(Point { x, y }))),
     })
   }
@@ -41,7 +40,7 @@ fn pins_in(detour: Picture) -> List<DrawnPin> {
 
 // The thin white lines, each from a pin to an arrow.
 fn tethers_in(detour: Picture) -> List<List<Point>> {
-  detour.lines_of("#fff").map(path => reading.points_in(path.replace("L", " ")))
+  detour.lines_of("#fff").map(path => reading.points_in(path))
 }
 
 fn Board.detour(self) -> read Picture { @panels[@panels.size - 1] }
