@@ -31,6 +31,7 @@ None.
 18. In a win at par, every arrow of the detour has its day, at any breath and whichever bead is
     traced.
 19. Every termite, and any plug that it lugs, is wholly inside its panel.
+20. Every lit loop has an arrow that points the air's way, and that no bead, termite or letter hides.
 
 ## Other rules that a player would notice
 - A seed is a whole number from 0 to 2^64 - 1. The seed and the size together choose the mound.
@@ -59,6 +60,7 @@ None.
 - In a win at par, a spot where another arrow of the same colour runs doesn't count as room for a
   pin, and a repeated step always gets an arrow of its own. In other games, a step's fifth arrow lies
   on its first.
+- A loop that's all vents has one arrow, between a letter and a bead. It may be a little smaller.
 - A move's cost is the days by which it puts off the earliest possible win, counting from the first
   dawn. So the first move after a win always costs something.
 - If my moves end in a win, a hint lists no moves and gives no nudge, in words or picture.

@@ -208,7 +208,12 @@ pub fn Picture.places_of(self, name: Str) -> List<Text> {
 
 // The points in a path's data, including a curve's control points.
 pub fn points_in(path: Str) -> List<Point> {
-  numbers = path.replace("M", " ").replace("C", " ").replace("L", " ").words().filter_map(word => word.to_float())
+  numbers = path
+    .replace("M", " ")
+    .replace("C", " ")
+    .replace("L", " ")
+    .words()
+    .filter_map(word => word.to_float())
   List.filled_by(numbers.size / 2, at => Point { x: numbers[2 * at], y: numbers[2 * at + 1] })
 }
 

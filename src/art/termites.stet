@@ -1,7 +1,7 @@
 // The workers, who lug plugs, nap, and dance when the mound is won.
 import markup
 import ../game { Mound, Vent }
-import ./clay { Point, curve, rolled, stamp }
+import ./clay { Disc, Point, curve, rolled, stamp }
 import ./model { Plan }
 
 // How far a crew and the plug on their backs reach from their spot.
@@ -23,9 +23,9 @@ fn is_crew_inside(spot: Point) -> Bool {
   })
 }
 
-// Where the crew is caught on its way. It's inside the picture and never on one of the `named`
-// beads, and it keeps clear of the others and the vents if that isn't far off its course.
-fn resting_place(mound: Mound, plan: Plan, named: [Point], from: Point, to: Point) -> Point {
+// Where the crew is caught on its way. It's inside the picture and never on what's `off_limits`,
+// and it keeps clear of the other beads and the vents if that isn't far off its course.
+fn resting_place(mound: Mound, plan: Plan, off_limits: [Disc], from: Point, to: Point) -> Point {
   obstacles = plan.pockets + mound.tunnels.vents.map(vent => plan.middle(vent))
   var spots = List<Point>()
   for row in 1..plan.rows.size {
@@ -38,11 +38,11 @@ fn resting_place(mound: Mound, plan: Plan, named: [Point], from: Point, to: Poin
   }
 
   spots.retain(is_crew_inside)
-  spots.retain(spot => named.all(bead => gap_to_crew(spot, bead) > F64(clay.bead_radius)))
+  spots.retain(spot => off_limits.all(it => gap_to_crew(spot, it.middle) > F64(it.radius)))
   spots.min_by(spot => {
     crowding = obstacles.sum(obstacle => max(56.0 - obstacle.distance(spot), 0.0))
     10.0 * crowding + from.distance(spot).hypot(spot.distance(to))
-  }) else panic("a few named beads can't fill a mound")
+  }) else panic("a few beads and an arrow can't fill a mound")
 }
 
 pub fn footprints(way: [Point]) -> Html {
@@ -54,10 +54,10 @@ pub fn footprints(way: [Point]) -> Html {
 
 // A plug on its way between two vents, with footprints to show where from and where to.
 // Returns the footprints, which go under the beads, and then the rest.
-pub fn lugging(mound: Mound, plan: Plan, named: [Point], from: Vent, to: Vent) -> (Html, Html) {
+pub fn lugging(mound: Mound, plan: Plan, off_limits: [Disc], from: Vent, to: Vent) -> (Html, Html) {
   socket = mound.tunnels.vents[to]
   (start, end) = (plan.middle(mound.tunnels.vents[from]), plan.middle(socket))
-  spot = resting_place(mound, plan, named, start, end)
+  spot = resting_place(mound, plan, off_limits, start, end)
 
   // The crew faces the way that it's going.
   facing = if end.x < spot.x { -1 } else { 1 }
@@ -73,13 +73,15 @@ pub fn lugging(mound: Mound, plan: Plan, named: [Point], from: Vent, to: Vent) -
   (footprints([start, spot, end]), workers)
 }
 
-// Up to four termites round a plug, facing it. They stand where there's most room, and never on one
-// of the `named` beads.
-pub fn gathering(mound: Mound, plan: Plan, named: [Point], vent: Vent) -> Html {
+// Up to four termites round a plug, facing it. They stand where there's most room, and never on
+// what's `off_limits`.
+pub fn gathering(mound: Mound, plan: Plan, off_limits: [Disc], vent: Vent) -> Html {
   var obstacles = mound.tunnels.vents.map(passage => plan.middle(passage)) + plan.pockets
   plug = obstacles.remove(vent)
   var free = List.filled_by(36, step => 10 * step), figures = List<Html>()
-  free.retain(bearing => gap_to_gatherer(plug, bearing, named) > F64(clay.bead_radius))
+  free.retain(
+    bearing => off_limits.all(it => gap_to_gatherer(plug, bearing, [it.middle]) > F64(it.radius))
+  )
   for _ in 0..4 {
     bearing = free.max_by(it => gap_to_gatherer(plug, it, obstacles)) else break
     free.retain(other => 40 <= (other - bearing).abs() <= 320)

@@ -7,7 +7,7 @@ import ./model { Plan }
 
 pub const pink = "#ff4fa3"
 
-const halo_radius = 24
+pub const halo_radius = 24
 const name_radius = 14
 const pin_radius = 11
 const dart_radius = 8
