@@ -41,6 +41,29 @@ test "termites can gather at any vent, facing it and off the names" {
   }
 }
 
+// Some termites are round the plug in this vent, and none could be taken to be at another.
+fn expect_gathered_at(board: Board, vent: Int) {
+  tale = board.telling.tale
+  (panel, plug) = (board.panels[tale.turns.size], board.plan.middle(tale.mound.tunnels.vents[vent]))
+  expect not gatherers(panel).is_empty()
+  for other in panel.figures("plug").filter(it => it.place() != plug.text()) {
+    expect gatherers(panel)
+      .all(it => it.point().distance(plug) < it.point().distance(other.point()))
+
+    // A plug is 28 by 42.
+    (middle, along) = (other.point(), other.applied_to(Point { x: 1.0, y: 0.0 }))
+    expect trodden(panel).all(point => {
+      angle = (middle.bearing(point) - middle.bearing(along)).to_radians()
+      reach = middle.distance(point)
+      (reach * angle.cos()).abs() > 14.0 or (reach * angle.sin()).abs() > 21.0
+    })
+  }
+}
+
+test "a hint's termites keep off the plug that's next to the one to lift" {
+  expect_gathered_at(reading.played(1096, :large, "g-f b-h").hinted(each(2, 3)), 5)
+}
+
 // All that's painted in the panel where the moves end, apart from its caption.
 fn ending(board: Board) -> List<Element> {
   var painted = board.panels[board.telling.tale.turns.size].elements[1..].filter(
