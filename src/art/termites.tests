@@ -1,7 +1,9 @@
+import random
 import ../growing { Scale }
 import ../hints { Advice }
 import ../report { Telling }
 import ../samples { puzzle_of }
+import ./model { Plan }
 import ./reading {
   Board, Element, Game, Picture, board_of, each_board, each_busy_board, is_in_frame, solved,
   trodden,
@@ -62,6 +64,33 @@ fn expect_gathered_at(board: Board, vent: Int) {
 
 test "a hint's termites keep off the plug that's next to the one to lift" {
   expect_gathered_at(reading.played(1096, :large, "g-f b-h").hinted(each(2, 3)), 5)
+}
+
+test "in any game, a hint's termites are at the plug to lift, and at no other" (game: Game) {
+  set_time_limit(120s)
+  for board in game.boards() {
+    if board.telling.advice?.nudge is some(:carry(from, _)) { expect_gathered_at(board, from) }
+  }
+}
+
+test "termites find room at a plug that's hemmed in by other plugs and named beads" (seed: u64) {
+  set_time_limit(120s)
+  var rng = random.new(seed)
+  mound = growing.grow(seed, :large).mound
+  plan = Plan(edit rng, mound)
+  vents = mound.tunnels.vents.map(passage => plan.middle(passage))
+  for vent, plug in vents {
+    is_plugged = mound.pluggings().filter(it => it[vent]).min_by(it => {
+      List.filled_by(it.size, other => F64(Int(it[other])) * vents[other].distance(plug)).sum()
+    }) else panic("any vent can be plugged")
+
+    nearest = List
+      .filled_by(plan.pockets.size, pocket => Size(pocket))
+      .sorted_by(pocket => plan.pockets[pocket].distance(plug))
+    board = reading.staged(seed, :large, mound, is_plugged, nearest).nudged(:lift(vent))
+    expect_gathered_at(board, vent)
+    expect_names_untrodden(board)
+  }
 }
 
 // All that's painted in the panel where the moves end, apart from its caption.
