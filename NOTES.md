@@ -32,6 +32,8 @@ None.
     traced.
 19. Every termite, and any plug that it lugs, is wholly inside its panel.
 20. Every lit loop has an arrow that points the air's way, and that no bead, termite or letter hides.
+21. When a hint says to lift a plug, at least one termite is at it. Each one's middle is nearer to
+    that plug than to any other, and it touches no other plug.
 
 ## Other rules that a player would notice
 - A seed is a whole number from 0 to 2^64 - 1. The seed and the size together choose the mound.
@@ -64,6 +66,7 @@ None.
 - A move's cost is the days by which it puts off the earliest possible win, counting from the first
   dawn. So the first move after a win always costs something.
 - If my moves end in a win, a hint lists no moves and gives no nudge, in words or picture.
+- Up to four termites gather at the plug to lift. If there's no room for even one, they're smaller.
 - In a hint's storyboard, the first line of advice takes the place of the verdict as a caption.
 - A storyboard is never enlarged to fill the window, so a panel is at most 560 pixels wide.
 - Every storyboard has a key, to just the marks that are on that sheet.

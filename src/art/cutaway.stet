@@ -256,8 +256,13 @@ pub fn of_ending(tale: Story, plan: Plan, traced: Bead, nudge: Nudge?) -> Html {
   workers: Html = match nudge {
     none => if tale.is_won() { termites.dancing(tale.mound, plan) } else { "" }
     some(:rest) => termites.napping(tale.mound, plan)
-    some(:lift(from)) | some(:carry(from, _)) =>
-      termites.gathering(tale.mound, plan, off_limits(tale, plan, now, sign), from)
+    some(:lift(from)) | some(:carry(from, _)) => termites.gathering(
+      tale.mound,
+      plan,
+      now.position.is_plugged,
+      off_limits(tale, plan, now, sign),
+      from,
+    )
   }
 
   (trail, socket) = if nudge is some(:carry(from, to)) {

@@ -9,6 +9,9 @@ const crew_side = 47.0
 const crew_top = 17.0
 const crew_bottom = 35.0
 
+// How far a plug reaches from its middle, with its shadow.
+const plug_reach = 25.5
+
 // How far the point is from a crew that's at this spot.
 fn gap_to_crew(spot: Point, point: Point) -> F64 {
   across = (point.x - spot.x).abs() - crew_side
@@ -73,43 +76,74 @@ pub fn lugging(mound: Mound, plan: Plan, off_limits: [Disc], from: Vent, to: Ven
   (footprints([start, spot, end]), workers)
 }
 
-// Up to four termites round a plug, facing it. They stand where there's most room, and never on
-// what's `off_limits`.
-pub fn gathering(mound: Mound, plan: Plan, off_limits: [Disc], vent: Vent) -> Html {
-  var obstacles = mound.tunnels.vents.map(passage => plan.middle(passage)) + plan.pockets
-  plug = obstacles.remove(vent)
-  var free = List.filled_by(36, step => 10 * step), figures = List<Html>()
-  free.retain(
-    bearing => off_limits.all(it => gap_to_gatherer(plug, bearing, [it.middle]) > F64(it.radius))
+// A termite with its head at a plug. The bearing is from the plug, in degrees.
+type Gatherer { plug: Point, bearing: Int, scale: F64 }
+
+fn Gatherer.middle(self) -> Point { @plug.stepped(F64(@bearing), 15.0 + 23.0 * @scale) }
+
+// How far the point is from a box round the termite.
+fn Gatherer.gap_to(self, point: Point) -> F64 {
+  offset = Point { x: 0.0, y: 0.0 }.stepped(
+    @middle().bearing(point) - F64(@bearing),
+    @middle().distance(point),
   )
+  along = max(offset.x - 20.0 * @scale, -offset.x - 23.0 * @scale)
+  max(along, 0.0).hypot(max(offset.y.abs() - 12.0 * @scale, 0.0))
+}
+
+// Whether it's plainly at its own plug and none of the others, and keeps off what it should.
+fn Gatherer.fits(self, other_plugs: [Point], off_limits: [Disc]) -> Bool {
+  other_plugs.all(other => @middle().distance(other) > @middle().distance(@plug) + 3.0)
+    and other_plugs.all(other => @gap_to(other) > plug_reach)
+    and off_limits.all(it => @gap_to(it.middle) > F64(it.radius))
+}
+
+fn Gatherer.figure(self) -> Html {
+  heading = F64(@bearing - 180)
+  if 90 <= @bearing < 270 {
+    stamp("gatherer", @middle(), heading, @scale)
+  } else {
+    stamp("flipped-gatherer", @middle(), heading, @scale)
+  }
+}
+
+// Every way for a termite to stand at a plug. They're smaller if no full-grown one would fit.
+fn stances(plug: Point, other_plugs: [Point], off_limits: [Disc]) -> List<Gatherer> {
+  for scale in [1.0, 0.75, 0.5] {
+    var free = List.filled_by(72, step => Gatherer { plug, bearing: 5 * step, scale })
+    free.retain(it => it.fits(other_plugs, off_limits))
+    if not free.is_empty() { return free }
+  }
+
+  panic("two plugs and a few beads can't close off every side of a vent")
+}
+
+// From one to four termites round a plug, facing it. They stand where there's most room.
+pub fn gathering(
+  mound: Mound,
+  plan: Plan,
+  is_plugged: [Bool],
+  off_limits: [Disc],
+  vent: Vent,
+) -> Html {
+  var obstacles = copy plan.pockets, other_plugs = List<Point>()
+  for other, passage in mound.tunnels.vents {
+    if other == vent { continue }
+    obstacles.push(plan.middle(passage))
+    if is_plugged[other] { other_plugs.push(plan.middle(passage)) }
+  }
+
+  var free = stances(plan.middle(mound.tunnels.vents[vent]), other_plugs, off_limits)
+  var figures = List<Html>()
   for _ in 0..4 {
-    bearing = free.max_by(it => gap_to_gatherer(plug, it, obstacles)) else break
-    free.retain(other => 40 <= (other - bearing).abs() <= 320)
-    figures.push(gatherer(plug, bearing))
+    best = free.max_by(
+      it => obstacles.map(point => it.gap_to(point)).min() else panic("a mound has pockets")
+    ) else break
+    free.retain(other => 40 <= (other.bearing - best.bearing).abs() <= 320)
+    figures.push(best.figure())
   }
 
   rolled(figures)
-}
-
-// A termite that's at this bearing from the plug, in degrees.
-pub fn gatherer(plug: Point, bearing: Int) -> Html {
-  (spot, heading) = (plug.stepped(F64(bearing), 38.0), F64(bearing - 180))
-  if 90 <= bearing < 270 {
-    stamp("gatherer", spot, heading)
-  } else {
-    stamp("flipped-gatherer", spot, heading)
-  }
-}
-
-// How far that termite is from the nearest of these points, taking it as three discs in a row.
-fn gap_to_gatherer(plug: Point, bearing: Int, points: [Point]) -> F64 {
-  var gap = F64.infinity()
-  for along in [26.0, 38.0, 50.0] {
-    middle = plug.stepped(F64(bearing), along)
-    for point in points { gap = min(gap, middle.distance(point) - 11.0) }
-  }
-
-  gap
 }
 
 // Marks the vent that a plug should go to. Like `lugging`, it returns the lower layer first.

@@ -38,7 +38,7 @@ test "termites can gather at any vent, facing it and off the names" {
     nudged = board_of(Telling { ..board.telling, advice: Advice { ..advice, nudge: :lift(vent) } })
     expect_names_untrodden(nudged)
     (crowd, plug) = (gatherers(nudged.panels[tale.turns.size]), board.plan.middle(passage))
-    expect crowd.size >= 2
+    expect not crowd.is_empty()
     expect crowd.all(termite => termite.applied_to(Point { x: 20.0, y: 0.0 }).distance(plug) < 20.0)
   }
 }
@@ -91,6 +91,14 @@ test "termites find room at a plug that's hemmed in by other plugs and named bea
     expect_gathered_at(board, vent)
     expect_names_untrodden(board)
   }
+}
+
+test "termites are smaller only where no full-grown one fits" {
+  (distance, scale) = each((80.0, 1.0), (70.0, 0.75), (58.0, 0.5))
+  plug = Point { x: 200.0, y: 200.0 }
+  ring =
+    List.filled_by(36, at => Disc { middle: plug.stepped(10.0 * F64(at), distance), radius: 17 })
+  expect stances(plug, [], ring).all(it => it.scale == scale)
 }
 
 // All that's painted in the panel where the moves end, apart from its caption.
