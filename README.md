@@ -40,11 +40,14 @@ F fresh   D damp   o stale   (queen)   {garden}
 a vent   [a] plug   -- open loop   .. still air
 ```
 
-`-o` also saves a plasticine storyboard, which is best seen in a web browser. Each turn has a panel,
-caught just before the air flows: termites lug the plug, the loop that's opening is orange, and the
-traced bead's next steps are pink. The last panel is that bead's whole detour, gold by day and blue
-by night, with each arrow's day pinned on it where there's room. A key at the top explains the marks
-on that sheet.
+`-o` also saves a plasticine storyboard, which is best seen in a web browser. It fits the window's
+width, and you scroll down for the rest. Each turn has a panel, caught just before the air flows:
+termites lug the plug, the loop that's opening is orange, and the traced bead's next steps are pink.
+The last panel is that bead's whole detour, gold by day and blue by night, with each arrow's day
+pinned on it where there's room. In a win at par every arrow has its day, and a pin with no room
+stands nearby on a white line. A key at the top explains the marks on that sheet.
+
+A very long game is slow to open. Chromium took 3 seconds for 200 turns, and 27 for 400.
 
 `hint` prints what `play` does, and then advice. A move's cost is the days by which it puts off the
 earliest win.
@@ -117,7 +120,8 @@ reasons given above, and that what's printed and drawn is what was worked out.
   those in NOTES.md is only tested.
 - The game is played at the breath that you ask for, or else at the mound's own. Its tunnels, vents,
   rooms and first dawn are those that the seed and the size grow, whatever the breath.
-- A breath of 1, 2 or 3 is refused just when no moves at all would win at it.
+- A breath of 1, 2 or 3 is refused just when no moves at all would win at it. A run that's refused
+  prints no report and saves no storyboard.
 
 **The solver**
 - The solver's answer wins under the player's rules, and no shorter list of moves does. Of the wins
@@ -149,7 +153,8 @@ The program panics if one of these is false for a mound that it's growing.
 - What's left when the dead ends are cleared away is a single closed loop.
 - That loop stays inside the mound, and visits no pocket twice.
 
-It also panics if a bead has taken fewer steps than the shortest way to where it ends up.
+It also panics if a bead has taken fewer steps than the shortest way to where it ends up, or if
+a storyboard has no room for a crew, for a hint's one termite, or for a pin in a win at par.
 
 ## What's only tested
 - That a loop is found just when the plugs leave one open and wall nothing off, and that it runs
@@ -163,6 +168,12 @@ It also panics if a bead has taken fewer steps than the shortest way to where it
   its arrows and the captions. They're read back, and compared with a plain replay of sample games.
 - That the storyboard's words aren't painted over, and fit where they're written, going by the
   letters of DejaVu Sans Bold.
+- That a storyboard opens large enough to read, and never scrolls sideways. test/browser.py measures
+  that in Chromium, and no other browser has been tried.
+- That in a win at par each arrow has its day's pin, on it or tied to it, and that pins stay inside
+  the panel and clear of the arrowheads, each other and the traced bead.
+- That every lit loop has an arrow in plain view, that termites stay inside their panels, and that a
+  hint's are at just the plug to lift. These and the pins are tried on games drawn at random.
 - That termites, pins and tags keep off the beads' names, that damp beads contrast with the garden,
   and that the key fits and has just the marks used. Nothing else about how the plasticine looks is
   tested.
