@@ -207,5 +207,13 @@ fn clutter(spot: Point, foot: Point, shafts: [Point], taken: [Disc]) -> F64 {
   crossed = shafts.count(it => it.gap_to_line(spot, foot) < F64(shaft_radius))
   grazed =
     taken.sum(it => max(F64(it.radius + tether_radius) - it.middle.gap_to_line(spot, foot), 0.0))
-  5.0 * F64(crossed) + 40.0 * grazed + 20.0 * overlap(spot, pin_radius, shafts)
+
+  // A tether is drawn over the arrowheads, but would be lost under anything as big as a pin.
+  is_hidden = taken.any(
+    it => it.radius >= pin_radius and it.middle.gap_to_line(spot, foot) < F64(it.radius + 1)
+  )
+  5.0 * F64(crossed)
+    + 40.0 * grazed
+    + 20.0 * overlap(spot, pin_radius, shafts)
+    + if is_hidden { 2000.0 } else { 0.0 }
 }

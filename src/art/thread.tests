@@ -121,6 +121,18 @@ test "the most crowded wins at par have all their days" {
   expect_days_of_every_bead(solved(seed, scale, [], breath))
 }
 
+test "a tether doesn't run under another pin, where a bead circles one small loop" {
+  puzzle = samples.puzzle_of(192922266741515, :large, 1)
+  tale = par_game(puzzle, 192922266741515)
+  expect_days_of_every_bead(Telling {
+    seed: 192922266741515,
+    scale: :large,
+    par_days: 7,
+    tale,
+    traced: tale.wanderer(),
+  })
+}
+
 test "in any game, a pin is inside the panel, and off the arrowheads, names and traced bead" {
   set_time_limit(120s)
   expect_pins_clear(each_busy_board())
