@@ -84,6 +84,7 @@ won, and 3 if the storyboard can't be saved.
 | In src/ | What it has |
 |-|-|
 | air, tunnels, game | The rules library, whose only way to move is `Mound.turn` |
+| shortest | What "shortest" means, in every claim about the solver, par and hints |
 | solver, endgame | A search from the start, and one that works back from the wins to meet it |
 | choices, position_set | The moves that those searches try, and the positions that they remember |
 | proofs/ | Why there's no second loop, no player is stuck, the solver's answer is a shortest one, and a hint's costs add up |

@@ -4,6 +4,7 @@ import ./choices {
 }
 import ./game { Air, Game, Mound, Move, Position, Way, can_be_won, wins }
 import ./position_set { PositionSet }
+import ./shortest { cannot_win_in }
 
 part proofs/endgame
 
@@ -166,7 +167,7 @@ fn one_turn_before(mound: Mound, choices: [List<Choice>], later: PositionSet) ->
 // here.
 pub fn Endgame.rules_out(self, position: Position, way: Way, turns: Size) -> Bool {
   proved require @covers(position) and @mound.way_of(position.is_plugged) == way
-  claim if result { game.cannot_win_in(@mound, position, turns) } by {
+  claim if result { cannot_win_in(@mound, position, turns) } by {
     prove every moves: List<Move> {
       if result and moves.size == turns { not wins(@mound, position, moves) }
     } by {

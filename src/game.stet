@@ -236,13 +236,6 @@ pub spec fn wins(mound: Mound, start: Position, moves: [Move]) -> Bool {
   played(mound, start, moves) is some(end) and mound.fits(end) and mound.is_won(end)
 }
 
-// No list of just this many moves wins.
-pub spec fn cannot_win_in(mound: Mound, start: Position, turns: Int) -> Bool {
-  every moves: List<Move> {
-    if moves.size == turns { not wins(mound, start, moves) }
-  }
-}
-
 // A list of moves with no limit on its length, as taking moves back makes a game longer.
 pub spec data Game { moves: List<Move> }
 

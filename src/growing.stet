@@ -3,6 +3,7 @@ import random { Rng }
 import ./air { Breath, Pocket }
 import ./digging
 import ./game { Air, Mound, Move, Position }
+import ./shortest { is_shortest_win, takes }
 import ./solver
 import ./tunnels { Tunnels }
 
@@ -19,19 +20,11 @@ pub type Puzzle { pub readonly mound: Mound, pub readonly start: Position, answe
   claim game.can_be_won(@mound, @start)
   claim @start.phase is :day
 
-// It wins, no shorter list of moves does, and it's the first of those that are as short.
-pub spec fn is_shortest_win(mound: Mound, start: Position, moves: [Move]) -> Bool {
-  game.wins(mound, start, moves)
-    and solver.needs_more_than(mound, start, moves.size - 1)
-    and solver.is_first(mound, start, moves)
-}
-
 pub fn Puzzle.par_days(self) -> Int {
-  claim solver.needs_more_than(@mound, @start, 2 * result - 1)
-  claim not game.cannot_win_in(@mound, @start, 2 * result)
+  claim takes(@mound, @start, 2 * result)
 
   // A game begins and is won at a dawn, so it takes whole days.
-  proof solver.days_and_nights_alternate(@mound, @start, @answer)
+  proof shortest.days_and_nights_alternate(@mound, @start, @answer)
   @answer.size / 2
 }
 

@@ -1,7 +1,7 @@
 // What a hint tells the player about a game.
 import ./choices { Choice, are_choices, choices_from, choices_keep_the_rules }
 import ./game { Mound, Move, Position, Vent, can_be_won }
-import ./growing
+import ./shortest { is_shortest_win, takes }
 import ./solver { Solver }
 import ./story { Bead, Story }
 
@@ -42,7 +42,7 @@ pub fn advise(tale: Story, level: Level) -> Advice {
 
   claim if level > 1 and not tale.is_won() {
     result.nudge is some(nudge) and any answer: List<Move> {
-      growing.is_shortest_win(tale.mound, tale.latest().position, answer)
+      is_shortest_win(tale.mound, tale.latest().position, answer)
         and answer.first() is some(move)
         and points_to(nudge, move)
     }
@@ -126,7 +126,7 @@ fn shortest_win(edit search: Solver, position: Position) -> List<Move> {
   proved require search.ending.covers(position) and can_be_won(search.ending.mound, position)
   claim identical(search.ending.mound, old search.ending.mound)
   claim search.ending.beads == old search.ending.beads
-  claim growing.is_shortest_win(search.ending.mound, position, result)
+  claim is_shortest_win(search.ending.mound, position, result)
   claim takes(search.ending.mound, position, result.size)
 
   search.solve(position) else panic("the solver finds a win if there is one")

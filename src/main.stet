@@ -9,7 +9,7 @@ import ./growing { Puzzle, Scale }
 import ./hints { Level, advise }
 import ./notation { read_move, write_move }
 import ./report { Telling }
-import ./solver
+import ./shortest
 import ./story { Bead, Story }
 
 // A puzzle about termite ventilation, in which night undoes whatever day did. Make one move at each
@@ -114,7 +114,7 @@ fn tell(options: Options) -> Telling {
 
   // At that breath the mound can be won, and par is the length of a shortest win.
   claim if succeeds {
-    hints.takes(result.tale.mound, result.tale.start.position, 2 * result.par_days)
+    shortest.takes(result.tale.mound, result.tale.start.position, 2 * result.par_days)
   }
 
   // Whatever the player did first, the story that `solve` tells ends in a win.
@@ -124,7 +124,7 @@ fn tell(options: Options) -> Telling {
 
   // From where the player's own moves end, no win is shorter than the rest of that story.
   claim if succeeds and options.command is :solve(_, words) {
-    solver.needs_more_than(
+    shortest.needs_more_than(
       result.tale.mound,
       result.tale.at(words.size).position,
       result.tale.turns.size - words.size - 1,

@@ -3,8 +3,9 @@
 // neither search has to go much more than half of the way.
 import ./choices { Choice, are_choices, choices_from, choices_keep_the_rules }
 import ./endgame { Endgame }
-import ./game { Air, Mound, Move, Position, can_be_won, cannot_win_in, comes_before, played, wins }
+import ./game { Air, Mound, Move, Position, can_be_won, wins }
 import ./position_set { PositionSet }
+import ./shortest { cannot_win_in, is_first, is_no_later, is_shortest_win, needs_more_than }
 
 part proofs/solver
 
@@ -28,9 +29,7 @@ pub fn Solver.new(mound: Mound, beads: [Air]) -> Solver {
 // it's the first, comparing move by move. With `max_turns`, it doesn't look at longer lists.
 pub fn solve(mound: Mound, start: Position, max_turns: Size? = none) -> List<Move>? {
   require mound.fits(start)
-  claim if result is some(answer) { wins(mound, start, answer) }
-  claim if result is some(answer) { needs_more_than(mound, start, answer.size - 1) }
-  claim if result is some(answer) { is_first(mound, start, answer) }
+  claim if result is some(answer) { is_shortest_win(mound, start, answer) }
   claim if result is some(answer) and max_turns is some(limit) { answer.size <= limit }
   claim if result is none and max_turns is some(limit) { needs_more_than(mound, start, limit) }
   claim if result is none and max_turns is none { not can_be_won(mound, start) }
@@ -44,9 +43,7 @@ pub fn Solver.solve(edit self, start: Position, max_turns: Size? = none) -> List
   proved require @ending.covers(start)
   spec mound = (old @ending).mound
   claim identical(@ending.mound, old @ending.mound) and @ending.beads == old @ending.beads
-  claim if result is some(answer) { wins(mound, start, answer) }
-  claim if result is some(answer) { needs_more_than(mound, start, answer.size - 1) }
-  claim if result is some(answer) { is_first(mound, start, answer) }
+  claim if result is some(answer) { is_shortest_win(mound, start, answer) }
   claim if result is some(answer) and max_turns is some(limit) { answer.size <= limit }
   claim if result is none and max_turns is some(limit) { needs_more_than(mound, start, limit) }
   claim if result is none and max_turns is none { not can_be_won(mound, start) }
@@ -69,31 +66,6 @@ pub fn Solver.solve(edit self, start: Position, max_turns: Size? = none) -> List
     prove not wins(mound, start, [])
     if @ending.is_hopeless(start) { return none }
     turns += 2
-  }
-}
-
-// No list of moves that's this short wins.
-pub spec fn needs_more_than(mound: Mound, start: Position, turns: Int) -> Bool {
-  every moves: List<Move> {
-    if wins(mound, start, moves) { moves.size > turns }
-  }
-}
-
-// No win of the same length comes before the answer.
-pub spec fn is_first(mound: Mound, start: Position, answer: [Move]) -> Bool {
-  every moves: List<Move> {
-    if wins(mound, start, moves) and moves.size == answer.size { is_no_later(answer, moves) }
-  }
-}
-
-// Compares two games move by move, as a dictionary compares words.
-pub spec fn is_no_later(one: [Move], other: [Move]) -> Bool {
-  if one.size == 0 { return true }
-  if other.size == 0 { return false }
-  if one[0] == other[0] {
-    is_no_later(one[1..], other[1..])
-  } else {
-    comes_before(one[0], other[0])
   }
 }
 

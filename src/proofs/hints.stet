@@ -1,12 +1,6 @@
 // What it means for advice to be exact, and why the costs add up.
 part of hints
 
-// The shortest win from here has just this many turns.
-pub spec fn takes(mound: Mound, position: Position, turns: Int) -> Bool {
-  solver.needs_more_than(mound, position, turns - 1)
-    and not game.cannot_win_in(mound, position, turns)
-}
-
 // These are the lengths of the shortest wins from each of the story's dawns and dusks.
 pub spec fn measures(tale: Story, turns_to_win: [Size]) -> Bool {
   turns_to_win.size == tale.turns.size + 1
@@ -63,7 +57,7 @@ proof fn a_move_loses_whole_days(
   prove every moves: List<Move> {
     if game.wins(mound, here, moves) { (moves.size % 2 == 0) == (here.phase is :day) }
   } by {
-    solver.days_and_nights_alternate(mound, here, moves)
+    shortest.days_and_nights_alternate(mound, here, moves)
   }
 
   prove every moves: List<Move> {

@@ -84,16 +84,6 @@ proof fn the_first_move_decides(
   }
 }
 
-pub proof fn days_and_nights_alternate(mound: Mound, start: Position, moves: [Move]) {
-  claim if played(mound, start, moves) is some(end) {
-    (end.phase == start.phase) == (moves.size % 2 == 0)
-  }
-
-  if moves.size > 0 {
-    days_and_nights_alternate(mound, start, moves[..moves.size - 1])
-  }
-}
-
 // If `turns` ends at a dawn, one turn fewer ends at a dusk, which wins nothing.
 proof fn wins_come_at_dawn(mound: Mound, start: Position, turns: Int) {
   require turns >= 0,
@@ -104,6 +94,6 @@ proof fn wins_come_at_dawn(mound: Mound, start: Position, turns: Int) {
   prove every moves: List<Move> {
     if wins(mound, start, moves) { moves.size > turns - 1 }
   } by {
-    days_and_nights_alternate(mound, start, moves)
+    shortest.days_and_nights_alternate(mound, start, moves)
   }
 }
