@@ -55,24 +55,22 @@ pub fn advise(tale: Story, level: Level) -> Advice {
 
   var search = Solver(tale.mound, tale.start.position.beads), turns_to_win = List<Size>()
   for turns in 0..tale.turns.size + 1 {
-    invariant identical(search.ending.mound, tale.mound)
-      and search.ending.beads == tale.start.position.beads
+    invariant is_search_of(search, tale)
     invariant turns_to_win.size == turns
     invariant every at, needed in turns_to_win { takes(tale.mound, tale.at(at).position, needed) }
     invariant turns > tale.turns.size or search.ending.covers(tale.at(turns).position)
     invariant turns == 0 or search.ending.covers(tale.at(turns - 1).position)
 
-    turns_to_win.push(shortest_win(edit search, tale.at(turns).position).size)
+    turns_to_win.push(shortest_win(edit search, tale, tale.at(turns).position).size)
   }
 
   if tale.is_won() { return Advice { turns_to_win, offers: [], nudge: none } }
 
-  answer = shortest_win(edit search, tale.latest().position)
+  answer = shortest_win(edit search, tale, tale.latest().position)
   var offers = List<Offer>()
   allowed = choices_from(tale.mound, tale.latest().position.is_plugged)
   for at, choice in allowed {
-    invariant identical(search.ending.mound, tale.mound)
-      and search.ending.beads == tale.start.position.beads
+    invariant is_search_of(search, tale)
     invariant offers.size == at and every done, offer in offers { offer.move == allowed[done].move }
     invariant every offer in offers { (offer.cost is not none) == (level == 3) }
     invariant every offer in offers {
@@ -88,12 +86,10 @@ pub fn advise(tale: Story, level: Level) -> Advice {
 
 // `turns_left` is the length of the shortest win before the move.
 fn offer_of(edit search: Solver, tale: Story, move: Move, turns_left: Size, level: Level) -> Offer {
-  proved require identical(search.ending.mound, tale.mound)
-  proved require search.ending.covers(tale.latest().position)
+  proved require is_search_of(search, tale) and search.ending.covers(tale.latest().position)
   proved require can_be_won(tale.mound, tale.start.position)
   proved require takes(tale.mound, tale.latest().position, turns_left)
-  claim identical(search.ending.mound, tale.mound)
-    and search.ending.beads == old search.ending.beads
+  claim is_search_of(search, tale)
   claim result.move == move and (result.cost is not none) == (level == 3)
   claim is_fair(tale.mound, tale.latest().position, turns_left, result)
 
@@ -101,7 +97,7 @@ fn offer_of(edit search: Solver, tale: Story, move: Move, turns_left: Size, leve
   sequel.play(move) catch _ { panic("every choice is allowed") }
   stirs = last_stirs(sequel)
   if level < 3 { return Offer { move, stirs, cost: none } }
-  turns_after = shortest_win(edit search, sequel.latest().position).size
+  turns_after = shortest_win(edit search, tale, sequel.latest().position).size
   proof a_move_loses_whole_days(tale.mound, tale.latest().position, move, turns_left, turns_after)
   Offer { move, stirs, cost: days_lost(turns_left, turns_after) }
 }
@@ -122,12 +118,12 @@ fn last_stirs(tale: Story) -> List<Stir> {
   })
 }
 
-fn shortest_win(edit search: Solver, position: Position) -> List<Move> {
-  proved require search.ending.covers(position) and can_be_won(search.ending.mound, position)
-  claim identical(search.ending.mound, old search.ending.mound)
-  claim search.ending.beads == old search.ending.beads
-  claim is_shortest_win(search.ending.mound, position, result)
-  claim takes(search.ending.mound, position, result.size)
+fn shortest_win(edit search: Solver, tale: Story, position: Position) -> List<Move> {
+  proved require is_search_of(search, tale) and search.ending.covers(position)
+  proved require can_be_won(tale.mound, position)
+  claim is_search_of(search, tale)
+  claim is_shortest_win(tale.mound, position, result)
+  claim takes(tale.mound, position, result.size)
 
   search.solve(position) else panic("the solver finds a win if there is one")
 }

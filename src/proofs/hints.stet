@@ -1,6 +1,11 @@
 // What it means for advice to be exact, and why the costs add up.
 part of hints
 
+// The search is of this story's mound and beads, so it can be asked about any position in the game.
+spec fn is_search_of(search: Solver, tale: Story) -> Bool {
+  identical(search.ending.mound, tale.mound) and search.ending.beads == tale.start.position.beads
+}
+
 // These are the lengths of the shortest wins from each of the story's dawns and dusks.
 pub spec fn measures(tale: Story, turns_to_win: [Size]) -> Bool {
   turns_to_win.size == tale.turns.size + 1
