@@ -1,7 +1,8 @@
 import random
 import ../growing
 import ../plain { in_flow_order }
-import ./reading { Board, Element, Game, Picture, dotted, each_board, gap, trodden }
+import ./boards { Board, Game, aimless, each_board, played, staged }
+import ./reading { Element, Picture, dotted, gap, trodden }
 
 const orange = "#f08a24"
 const pink = "#ff4fa3"
@@ -123,9 +124,7 @@ fn expect_air_shown(board: Board) {
   }
 }
 
-test "a loop that's all vents shows the air's way" {
-  expect_air_shown(reading.played(26, :large, ""))
-}
+test "a loop that's all vents shows the air's way" { expect_air_shown(played(26, :large)) }
 
 test "in any game, each lit loop has an arrow in plain view, and none points wrong" (game: Game) {
   set_time_limit(120s)
@@ -140,7 +139,7 @@ test "the tightest loops have an arrow in plain view, with every named bead on t
     var pockets = copy (mound.open_loop(is_plugged) else panic("it has a loop")).pockets
     if pockets.size > 5 { continue }
     rng.shuffle(edit pockets)
-    board = reading.staged(seed, :large, mound, is_plugged, pockets)
+    board = staged(seed, :large, mound, is_plugged, pockets)
     expect_air_shown(board)
     for vent in 0..is_plugged.size {
       if is_plugged[vent] { expect_air_shown(board.nudged(:lift(vent))) }
@@ -190,7 +189,7 @@ fn brightness(colour: Str) -> F64 {
 }
 
 test "a damp bead stands out in the garden, and so does its name on it" {
-  board = reading.board(213, :medium, 0, true)
+  board = aimless(213, :medium, 0, true)
   won = board.panels[board.panels.size - 2]
   for pocket in board.telling.tale.mound.garden {
     here = board.plan.pockets[pocket].text()

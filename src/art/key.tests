@@ -1,5 +1,6 @@
 import ../plain
-import ./reading { Board, board_of, each_board, played, solved }
+import ./boards { Board, aimless, each_board, played, solved }
+import ./reading { far_corner }
 
 // What each entry is about, which comes before its colon.
 fn subjects(board: Board) -> List<Text> {
@@ -7,7 +8,7 @@ fn subjects(board: Board) -> List<Text> {
 }
 
 test "a one-panel sheet, and one whose bead never stirs, have short keys" {
-  expect subjects(played(7, :small, "")) == ["Orange", "Pink ring"]
+  expect subjects(played(7, :small)) == ["Orange", "Pink ring"]
   expect subjects(played(5, :medium, "wait")) == ["Orange", "Pink ring", "Hoop"]
   expect subjects(played(7, :small, "wait"))
     == ["Orange", "Pink ring", "Pink line", "Hoop", "Gold arrow", "Pin"]
@@ -39,7 +40,7 @@ test "the key has just the marks that the game calls for" {
 }
 
 test "the key explains a tether, on a sheet that has one" {
-  expect subjects(board_of(solved(490, :medium, [], 2))).has("White line")
+  expect subjects(solved(490, :medium, breath: 2)).has("White line")
 }
 
 test "each entry shows its own mark, and no other" {
@@ -48,10 +49,10 @@ test "each entry shows its own mark, and no other" {
 }
 
 test "the key fits between the heading and the panels, on a sheet of any width" {
-  board = reading.board(7, :small, each(0, 1, 2, 3, 8), false).hinted(3)
+  board = aimless(7, :small, each(0, 1, 2, 3, 8)).hinted(3)
   corners = board.key.map(entry => entry.elements[0].point())
   for at, corner in corners {
-    expect corner.x >= 0.0 and corner.x + 560.0 <= board.sheet().x
+    expect corner.x >= 0.0 and corner.x + 560.0 <= far_corner(board.heading).x
     expect board.heading.labels().all(label => label.point().y + label.reach().y < corner.y)
     expect corner.y + 52.0 < board.panels[0].elements[0].point().y
     expect corners[..at].all(other => other.x + 560.0 <= corner.x or other.y + 52.0 <= corner.y)

@@ -1,138 +1,26 @@
 // Reads a storyboard back from its SVG, so that tests see what a player would.
-import random
-import ../air { Breath }
-import ../game { Air, Mound, Move, Position }
-import ../growing { Scale }
-import ../hints { Advice, Level, Nudge }
-import ../notation { read_move }
-import ../plain { Scene }
-import ../report { Telling }
-import ../samples { aimless_game, each_mound, puzzle_of }
-import ../story { Story }
 import ./clay { Point }
-import ./model { Plan }
-import ./storyboard
 
 // An element's opening tag, with any text that follows it.
 pub data Element { source: Text }
 
 pub data Picture { elements: List<Element> }
 
-// A storyboard, and what it should show.
-pub data Board {
-  telling: Telling,
-  scenes: List<Scene>,
-  plan: Plan,
+pub data Sheet {
   heading: Picture,  // all that comes before the key, which includes the mound's model
   key: List<Picture>,
   panels: List<Picture>,
 }
 
-// Plays the solver's answer after these moves.
-pub fn solved(seed: u64, scale: Scale, first: [Move], breath: Breath? = none) -> Telling {
-  puzzle = puzzle_of(seed, scale, breath)
-  var tale = Story(puzzle.mound, puzzle.start)
-  for move in first { tale.play(move) }
-  for move in puzzle.answer_from(tale.latest().position) { tale.play(move) }
-  Telling { seed, scale, par_days: puzzle.par_days(), tale, traced: tale.wanderer() }
-}
-
-// An aimless game of this many turns. If `is_finished`, the solver then wins it.
-pub fn board(
-  seed: u64,
-  scale: Scale,
-  turns: Int,
-  is_finished: Bool,
-  breath: Breath? = none,
-) -> Board {
-  puzzle = puzzle_of(seed, scale, breath)
-  var tale = aimless_game(puzzle, seed, turns)
-  if is_finished {
-    for move in puzzle.answer_from(tale.latest().position) { tale.play(move) }
-  }
-
-  named = tale.named_beads()
-  traced = named[Int(seed % u64(named.size))]
-  board_of(Telling { seed, scale, par_days: puzzle.par_days(), tale, traced })
-}
-
-pub fn board_of(telling: Telling) -> Board {
-  var rng = random.new(telling.seed)
-  svg = storyboard.draw(telling)
+pub fn sheet_of(svg: Str) -> Sheet {
   pieces = svg.split_text(`<g class="panel"`).list()
   top = pieces[0].split_text(`<g class="key"`).map(picture_of)
-  Board {
-    telling,
-    scenes: plain.scenes(telling.tale),
-    plan: Plan(edit rng, telling.tale.mound),
-    heading: top[0],
-    key: top[1..],
-    panels: pieces[1..].map(picture_of),
-  }
+  Sheet { heading: top[0], key: top[1..], panels: pieces[1..].map(picture_of) }
 }
 
-// The same game's storyboard, with advice.
-pub fn Board.hinted(self, level: Level) -> Board {
-  board_of(Telling { ..@telling, advice: hints.advise(@telling.tale, level) })
-}
-
-// The same game's storyboard with this nudge, whether or not it's good advice.
-pub fn Board.nudged(self, nudge: Nudge) -> Board {
-  turns_to_win = List.filled(@telling.tale.turns.size + 1, Size(1))
-  board_of(Telling { ..@telling, advice: Advice { turns_to_win, offers: [], nudge } })
-}
-
-// A game that's drawn at random.
-pub data Game { seed: u64, scale: Scale, breath: Breath, turns: Turns }
-pub type Turns = Int where 0 <= it <= 6
-
-// Its storyboards: with a nudge to carry each plug from where the moves end, and played on to a
-// win. There are none if the mound can't be won at that breath.
-pub fn Game.boards(self) -> List<Board> {
-  if growing.grow(@seed, @scale).with_breath(@breath) is none { return [] }
-  so_far = board(@seed, @scale, @turns, false, @breath)
-  now = so_far.telling.tale.latest().position
-  var all: List<Board> = [board(@seed, @scale, @turns, true, @breath)]
-  for from, is_plugged in now.is_plugged {
-    if not is_plugged { continue }
-    to = now.is_plugged.find(false) else panic("some vent is free")
-    all.push(so_far.nudged(:carry(from, to)))
-  }
-
-  all
-}
-
-// A one-panel storyboard with these plugs, and with the named beads in the first of these pockets.
-pub fn staged(seed: u64, scale: Scale, mound: Mound, is_plugged: [Bool], pockets: [Size]) -> Board {
-  var beads = List.filled(mound.tunnels.sites.size, Air.stale)
-  for at, pocket in pockets.first_items(2 * scale.pairs) {
-    beads[pocket] = if at % 2 == 0 { :fresh } else { :damp }
-  }
-
-  tale = Story(mound, Position { beads, is_plugged, phase: :day })
-  board_of(Telling { seed, scale, par_days: 4, tale, traced: tale.wanderer() })
-}
-
-pub fn played(seed: u64, scale: Scale, moves: Str) -> Board {
-  puzzle = growing.grow(seed, scale)
-  var tale = Story(puzzle.mound, puzzle.start)
-  for word in moves.words() { tale.play(read_move(word) else panic("it isn't a move")) }
-  board_of(Telling { seed, scale, par_days: puzzle.par_days(), tale, traced: tale.wanderer() })
-}
-
-// Games that crowd the picture: wins at par, long aimless games, and a bead that goes to and fro.
-pub fn each_busy_board() -> Board {
-  (seed, scale, breath) = each_mound(small_seeds: 12, medium_seeds: 4)
-  (turns, is_aimless) = each((0, false), (24, false), (40, true))
-  if is_aimless { return board(seed, scale, turns, false, breath) }
-  board_of(solved(seed, scale, List.filled(turns, Move.wait), breath))
-}
-
-// Games that end at the first dawn, at a dusk, at a later dawn and in a win.
-pub fn each_board() -> Board {
-  (seed, scale, breath) = each_mound(small_seeds: 4, medium_seeds: 4)
-  (turns, is_finished) = each((0, false), (5, false), (6, false), (2, true))
-  board(seed, scale, turns, is_finished, breath)
+// The bottom right corner of the sheet that has this heading.
+pub fn far_corner(heading: Picture) -> Point {
+  points_in(heading.elements[1].source.split('"').list()[3])[1]
 }
 
 fn picture_of(svg: Str) -> Picture {
@@ -308,19 +196,4 @@ pub fn gap(point: Point, others: [Point]) -> F64 {
 // The labels that are on top of this point.
 pub fn Picture.words_at(self, point: Point) -> List<Text> {
   @labels().filter(label => label.point().distance(point) < 1.5).map(label => label.words())
-}
-
-// The sheet's bottom right corner.
-pub fn Board.sheet(self) -> Point {
-  points_in(@heading.elements[1].source.split('"').list()[3])[1]
-}
-
-// Path data for straight lines through these pockets.
-pub fn Board.path(self, pockets: [Size]) -> Text {
-  "M" + pockets.map(pocket => @plan.pockets[pocket].text()).join("L")
-}
-
-pub fn Board.halfway(self, a: Size, b: Size) -> Point {
-  (from, to) = (@plan.pockets[a], @plan.pockets[b])
-  Point { x: (from.x + to.x) / 2.0, y: (from.y + to.y) / 2.0 }
 }

@@ -1,7 +1,8 @@
-import ../game { Air, Move }
+import ../game { Air }
 import ../growing { Scale }
 import ../plain
-import ./reading { Element, board_of, each_board, each_busy_board, solved }
+import ./boards { aimless, each_board, each_busy_board, played, solved }
+import ./reading { Element, far_corner }
 import ../story
 
 fn panels_in(svg: Str) -> List<Text> {
@@ -22,7 +23,7 @@ table paint(air: Air) -> Str {
 
 test "each panel shows the beads and plugs where the rules put them" {
   (seed, scale) = each((u64(each(0..8)), Scale.small), (u64(each(0..2)), Scale.medium))
-  telling = solved(seed, scale, [:wait, :wait])
+  telling = solved(seed, scale, "wait wait").telling
   mound = telling.tale.mound
   var rng = random.new(seed), position = telling.tale.start.position
   plan = Plan(edit rng, mound)
@@ -52,7 +53,7 @@ test "each panel shows the beads and plugs where the rules put them" {
 }
 
 test "the traced bead's legs are marked turn by turn, and then all together" {
-  telling = solved(u64(each(0..8)), :small, [])
+  telling = solved(u64(each(0..8)), :small).telling
   (tale, traced) = (telling.tale, telling.traced)
   var rng = random.new(telling.seed), moved = 0
   plan = Plan(edit rng, tale.mound)
@@ -108,7 +109,7 @@ test "each panel's title, caption and sky say what happened in it" {
 test "the panels are in reading order, with none hidden or off the sheet" {
   board = each_board()
   corners = board.panels.map(panel => panel.elements[0].point())
-  sheet = board.sheet()
+  sheet = far_corner(board.heading)
   expect corners.all(corner => corner.x + 560.0 <= sheet.x and corner.y + 712.0 <= sheet.y)
   for at in 1..corners.size {
     (before, after) = (corners[at - 1], corners[at])
@@ -211,7 +212,7 @@ test "nothing is painted over any word, and no disc or bead over an arrowhead of
 
 // D1 leaves the garden on day 2, and ends up there again.
 test "a day's number and an arrowhead aren't hidden by the bead at the end of its detour" {
-  board = board_of(solved(0, :small, []))
+  board = solved(0, :small)
   panel = board.panels[board.panels.size - 1]
   [.., bead] = panel.figures("bead") else panic("the traced bead is drawn last")
   for pin in panel.labels().filter(label => label.words() == "2") {
@@ -224,7 +225,7 @@ test "a day's number and an arrowhead aren't hidden by the bead at the end of it
 }
 
 test "a day's number isn't hidden by another's, when a bead keeps to one small loop" {
-  board = board_of(solved(1, :medium, List.filled(6, Move.wait)))
+  board = solved(1, :medium, "wait ".repeat(6))
   pins = board.panels[board.panels.size - 1].labels().filter(it => it.words().to_int() is not none)
   expect pins.size == 10
   for at, pin in pins {
@@ -234,7 +235,7 @@ test "a day's number isn't hidden by another's, when a bead keeps to one small l
 
 test "in the detour's panel, no pin is on any bead's name, and the names are over the arrows" {
   set_time_limit(120s)
-  board = if each(true, false) { board_of(solved(213, :medium, [])) } else { each_busy_board() }
+  board = if each(true, false) { solved(213, :medium) } else { each_busy_board() }
   panel = board.panels[board.panels.size - 1]
   pins = panel.labels().filter(label => label.words().to_int() is not none)
   last_arrow = panel.elements.find_last_where(it => it.attribute("href") == "#dart") else return
@@ -247,7 +248,7 @@ test "in the detour's panel, no pin is on any bead's name, and the names are ove
 
 // On night 4, the crew's way leads past F1.
 test "a bead's name isn't hidden by the termites" {
-  elements = board_of(solved(213, :medium, [])).panels[7].elements
+  elements = solved(213, :medium).panels[7].elements
   crew = elements.find_where(it => it.attribute("href") == "#crew") else panic("a plug is carried")
   expect elements[crew..].any(element => element.words() == "F1")
 }
@@ -257,12 +258,12 @@ test "every word fits the sheet, panel or pin that it's on, however long the see
   (seed, waits) = each((u64.max_value() / u64(10).pow(each(0..20)), 0), (u64(7), each(200, 2000)))
   scale = if waits == 0 { each(Scale.small, :medium) } else { :small }
   board = if waits == 0 {
-    reading.board(seed, scale, 0, each(false, true))
+    aimless(seed, scale, 0, each(false, true))
   } else {
-    board_of(solved(seed, scale, List.filled(waits, Move.wait)))
+    solved(seed, scale, "wait ".repeat(waits))
   }
 
-  expect board.heading.labels().all(label => is_within(label, 0.0, board.sheet().x))
+  expect board.heading.labels().all(label => is_within(label, 0.0, far_corner(board.heading).x))
   for panel in board.panels {
     expect panel.labels().first_where(label => not is_within(label, 0.0, 560.0)) is none
     for at, label in panel.elements {
@@ -279,7 +280,7 @@ fn is_within(label: Element, left: F64, right: F64) -> Bool {
 }
 
 test "the heading fits the sheet, with the longest seed over a single panel" {
-  board = reading.board(u64.max_value(), :medium, 0, false)
+  board = aimless(u64.max_value(), :medium, 0)
   [_, heading, _] = board.heading.labels() else panic("the header has three lines")
   expect heading.words() == "Mound 18446744073709551615, medium. Par is 4 days."
   expect 2.0 * heading.reach().x <= 616.0
@@ -301,8 +302,8 @@ test "the model has the mound's own tunnels and rooms" {
 
 test "another breath changes nothing in the picture of the first dawn" {
   (seed, scale) = (u64(each(0..3)), each(Scale.all))
-  own = reading.board(seed, scale, 0, false)
-  other = reading.board(seed, scale, 0, false, each(1, 2, 3))
+  own = aimless(seed, scale, 0)
+  other = aimless(seed, scale, 0, false, each(1, 2, 3))
   expect other.panels == own.panels and other.key == own.key
 
   // Only the par and the breath are worded differently.
@@ -333,7 +334,7 @@ test "the last row has as few gaps as it can" {
 }
 
 test "a hint's tags and caption say what its words do" {
-  board = reading.played(308, :medium, "a-c c-b f-c c-a b-c wait").hinted(each(1, 2, 3))
+  board = played(308, :medium, "a-c c-b f-c c-a b-c wait").hinted(each(1, 2, 3))
   tags = board.panels.map(panel => {
     panel.labels().map(label => label.words()).filter(words => words.starts_with("cost")).join(", ")
   })

@@ -1,13 +1,9 @@
 import random
 import ../growing { Scale }
-import ../hints { Advice }
-import ../report { Telling }
 import ../samples { puzzle_of }
+import ./boards { Board, Game, aimless, each_board, each_busy_board, played, solved, staged }
 import ./model { Plan }
-import ./reading {
-  Board, Element, Game, Picture, board_of, each_board, each_busy_board, is_in_frame, solved,
-  trodden,
-}
+import ./reading { Element, Picture, is_in_frame, trodden }
 
 fn expect_names_untrodden(board: Board) {
   for panel in board.panels {
@@ -16,9 +12,7 @@ fn expect_names_untrodden(board: Board) {
   }
 }
 
-test "the crews of mound 213 keep off the names" {
-  expect_names_untrodden(board_of(solved(213, :medium, [])))
-}
+test "the crews of mound 213 keep off the names" { expect_names_untrodden(solved(213, :medium)) }
 
 test "no termite treads on a bead's name" {
   set_time_limit(120s)
@@ -31,11 +25,10 @@ fn gatherers(panel: Picture) -> List<Element> {
 
 test "termites can gather at any vent, facing it and off the names" {
   set_time_limit(120s)
-  board = reading.board(u64(each(0..10)), each(Scale.all), each(0, 3), false)
+  board = aimless(u64(each(0..10)), each(Scale.all), each(0, 3))
   tale = board.telling.tale
-  advice = hints.advise(tale, 1)
   for vent, passage in tale.mound.tunnels.vents {
-    nudged = board_of(Telling { ..board.telling, advice: Advice { ..advice, nudge: :lift(vent) } })
+    nudged = board.nudged(:lift(vent))
     expect_names_untrodden(nudged)
     (crowd, plug) = (gatherers(nudged.panels[tale.turns.size]), board.plan.middle(passage))
     expect not crowd.is_empty()
@@ -63,7 +56,7 @@ fn expect_gathered_at(board: Board, vent: Int) {
 }
 
 test "a hint's termites keep off the plug that's next to the one to lift" {
-  expect_gathered_at(reading.played(1096, :large, "g-f b-h").hinted(each(2, 3)), 5)
+  expect_gathered_at(played(1096, :large, "g-f b-h").hinted(each(2, 3)), 5)
 }
 
 test "in any game, a hint's termites are at the plug to lift, and at no other" (game: Game) {
@@ -87,7 +80,7 @@ test "termites find room at a plug that's hemmed in by other plugs and named bea
     nearest = List
       .filled_by(plan.pockets.size, pocket => Size(pocket))
       .sorted_by(pocket => plan.pockets[pocket].distance(plug))
-    board = reading.staged(seed, :large, mound, is_plugged, nearest).nudged(:lift(vent))
+    board = staged(seed, :large, mound, is_plugged, nearest).nudged(:lift(vent))
     expect_gathered_at(board, vent)
     expect_names_untrodden(board)
   }
@@ -154,7 +147,7 @@ fn expect_termites_in_frame(board: Board) {
 
 test "a crew whose vents are at the mound's side stays inside its panel" {
   (seed, scale) = each((u64(27), Scale.medium), (u64(478), Scale.large))
-  expect_termites_in_frame(board_of(solved(seed, scale, [])))
+  expect_termites_in_frame(solved(seed, scale))
 }
 
 test "in any game, every termite and plug is inside its panel, and off the names" (game: Game) {

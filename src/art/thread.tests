@@ -1,13 +1,12 @@
 import ../air { Breath }
 import ../growing { Scale }
 import ../plain
-import ../report { Telling }
-import ../samples { par_game }
-import ./reading { Board, Picture, board_of, dotted, each_busy_board, gap, is_in_frame, solved }
+import ./boards { Board, at_par, each_busy_board, solved }
+import ./reading { Picture, dotted, gap, is_in_frame }
 
 test "a detour that doubles back has a pin for each of its arrows" {
   (seed, scale, breath, arrows) = each((u64(6), Scale.large, 1, 9), (u64(490), Scale.medium, 2, 7))
-  [.., detour] = board_of(solved(seed, scale, [], breath)).panels else panic("it has panels")
+  [.., detour] = solved(seed, scale, breath: breath).panels else panic("it has panels")
   expect detour.figures("dart").size == arrows
   expect detour.labels().count(label => label.words().to_int() is not none) == arrows
 }
@@ -91,10 +90,8 @@ fn expect_every_day(board: Board) {
   expect_pins_clear(board)
 }
 
-fn expect_days_of_every_bead(telling: Telling) {
-  for traced in telling.tale.named_beads() {
-    expect_every_day(board_of(Telling { ..telling, traced }))
-  }
+fn expect_days_of_every_bead(board: Board) {
+  for bead in board.telling.tale.named_beads() { expect_every_day(board.tracing(bead)) }
 }
 
 test "in any win at par, each arrow of any bead's detour has its day" (
@@ -103,10 +100,8 @@ test "in any win at par, each arrow of any bead's detour has its day" (
   breath: Breath,
 ) {
   set_time_limit(120s)
-  puzzle = growing.grow(seed, scale).with_breath(breath) else return
-  tale = par_game(puzzle, seed)
-  telling = Telling { seed, scale, par_days: puzzle.par_days(), tale, traced: tale.wanderer() }
-  expect_days_of_every_bead(telling)
+  if growing.grow(seed, scale).with_breath(breath) is none { return }
+  expect_days_of_every_bead(at_par(seed, scale, breath))
 }
 
 // In 286 and 142 a bead takes the same step five times, and in 194 two arrows leave the same spot.
@@ -118,19 +113,11 @@ test "the most crowded wins at par have all their days" {
     (u64(490), Scale.medium, 2),
     (u64(each(6, 16, 142, 194, 1230, 1977)), Scale.large, 1),
   )
-  expect_days_of_every_bead(solved(seed, scale, [], breath))
+  expect_days_of_every_bead(solved(seed, scale, breath: breath))
 }
 
 test "a tether doesn't run under another pin, where a bead circles one small loop" {
-  puzzle = samples.puzzle_of(192922266741515, :large, 1)
-  tale = par_game(puzzle, 192922266741515)
-  expect_days_of_every_bead(Telling {
-    seed: 192922266741515,
-    scale: :large,
-    par_days: 7,
-    tale,
-    traced: tale.wanderer(),
-  })
+  expect_days_of_every_bead(at_par(192922266741515, :large, 1))
 }
 
 test "in any game, a pin is inside the panel, and off the arrowheads, names and traced bead" {
