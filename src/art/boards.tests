@@ -149,8 +149,14 @@ pub fn each_busy_board() -> Board {
   solved(seed, scale, "wait ".repeat(turns), breath)
 }
 
-// Games that end at the first dawn, at a dusk, at a later dawn and in a win.
+// Wins at par and over par, and aimless games that end at the first dawn, a dusk or a later dawn.
 pub fn each_board() -> Board {
+  if each(false, true) {
+    (scale, seeds, moves) =
+      each((Scale.small, 8, ""), (Scale.small, 8, "wait wait"), (Scale.medium, 2, "wait wait"))
+    return solved(u64(each(0..seeds)), scale, moves)
+  }
+
   (seed, scale, breath) = each_mound(small_seeds: 4, medium_seeds: 4)
   (turns, is_finished) = each((0, false), (5, false), (6, false), (2, true))
   aimless(seed, scale, turns, is_finished, breath)

@@ -20,6 +20,7 @@ test "every panel has each bead's colour and name in the right pocket, and rings
   expect board.panels.size == if turns == 0 { 1 } else { turns + 2 }
   for index, panel in board.panels {
     scene = board.scenes[min(index, turns)]
+    expect panel.figures("bead").size == scene.names.size + Int(index > turns)
     for pocket, name in scene.names {
       here = board.plan.pockets[pocket]
 
@@ -161,18 +162,21 @@ test "the pink thread is the traced bead's next steps" {
   }
 }
 
-test "each vent has its letter, and the plugs that aren't being carried are in place" {
+test "each vent has its letter, and each plug is in place or has a crew and a socket to go to" {
   board = each_board()
   (tale, turns) = (board.telling.tale, board.telling.tale.turns.size)
   for index, panel in board.panels {
     (before, after) = (board.scenes[min(index, turns)], board.scenes[min(index + 1, turns)])
     expect panel.figures("plug").size == board.telling.scale.plugs
+    expect panel.figures("crew").size == Int(before.is_plugged != after.is_plugged)
     for vent, passage in tale.mound.tunnels.vents {
       middle = board.halfway(passage.one, passage.other)
       expect panel.words_at(middle).filter(word => word.to_int() is none)
         == ["abcdefghi"[vent..vent + 1]]
       has_plug = panel.figures("plug").any(plug => plug.point().distance(middle) < 0.2)
       expect has_plug == (before.is_plugged[vent] and after.is_plugged[vent])
+      has_socket = panel.figures("socket").any(socket => socket.point().distance(middle) < 0.2)
+      expect has_socket == (not before.is_plugged[vent] and after.is_plugged[vent])
     }
   }
 }
