@@ -31,6 +31,24 @@ fn board_of(telling: Telling) -> Board {
   Board { telling, scenes: plain.scenes(telling.tale), plan, heading, key, panels }
 }
 
+// The last panel, which is the detour's unless there were no turns.
+pub fn Board.detour(self) -> read Picture { @panels[@panels.size - 1] }
+
+// Where the traced bead ends up.
+pub fn Board.journeys_end(self) -> Point {
+  @plan.pockets[@scenes[@scenes.size - 1].pocket_of(@telling.traced_name())]
+}
+
+// The turns in which a plain replay moves the traced bead, by index, with the pockets on its way.
+pub fn Board.legs(self) -> List<(Int, List<Size>)> {
+  var moving = List<(Int, List<Size>)>()
+  for index, leg in plain.legs(@telling.tale, @telling.traced_name()) {
+    if leg.size > 1 { moving.push((index, leg)) }
+  }
+
+  moving
+}
+
 // Path data for straight lines through these pockets.
 pub fn Board.path(self, pockets: [Size]) -> Text {
   "M" + pockets.map(pocket => @plan.pockets[pocket].text()).join("L")

@@ -197,3 +197,41 @@ pub fn gap(point: Point, others: [Point]) -> F64 {
 pub fn Picture.words_at(self, point: Point) -> List<Text> {
   @labels().filter(label => label.point().distance(point) < 1.5).map(label => label.words())
 }
+
+// One of a detour's arrows. Its shaft and its head's outline are closely spaced points.
+pub data DrawnArrow { colour: Text, shaft: List<Point>, head: List<Point> }
+
+pub fn Picture.arrows(self) -> List<DrawnArrow> {
+  var all = List<DrawnArrow>()
+  for at, dart in @elements {
+    if dart.attribute("href") != "#dart" { continue }
+    head = [(9.0, 0.0), (-7.0, -10.0), (-7.0, 10.0), (9.0, 0.0)]
+    all.push(DrawnArrow {
+      colour: dart.attribute("fill"),
+      shaft: @elements[at - 1].course(),
+      head: dotted(head.map(((x, y)) => dart.applied_to(Point { x, y }))),
+    })
+  }
+
+  all
+}
+
+pub data DrawnPin { colour: Text, middle: Point, number: Element }
+
+// A pin is a disc with a radius of 11, and a number on it. Neither is ever drawn without the other.
+pub fn Picture.pins(self) -> List<DrawnPin> {
+  var all = List<DrawnPin>()
+  for at, number in @elements {
+    if number.words().to_int() is none { continue }
+    disc = @elements[..at].last_where(it => it.source.starts_with("circle "))
+      else panic("a day's number is on a disc")
+    expect disc.place() == number.place() and disc.attribute("r") == "11"
+    all.push(DrawnPin { colour: disc.attribute("fill"), middle: disc.point(), number })
+  }
+
+  expect @elements.count(it => it.attribute("r") == "11") == all.size
+  all
+}
+
+// The thin white lines, each from a pin to an arrow.
+pub fn Picture.tethers(self) -> List<List<Point>> { @lines_of("#fff").map(path => points_in(path)) }

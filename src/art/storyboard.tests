@@ -1,5 +1,4 @@
 import ../growing { Scale }
-import ../plain
 import ./boards { aimless, each_board, each_busy_board, played, solved }
 import ./reading { Element, far_corner }
 
@@ -69,49 +68,6 @@ test "the termites' footprints lead from the vent that loses its plug to the one
   }
 }
 
-test "the detour has an arrow for each leg, gold by day and blue by night, with its day's number" {
-  board = each_board()
-  (tale, pockets) = (board.telling.tale, board.plan.pockets)
-  if tale.turns.is_empty() { return }
-  panel = board.panels[tale.turns.size + 1]
-  expect panel.places_of("hoop") == [pockets[board.telling.traced.home].text()]
-  var darts = panel.figures("dart").reversed()
-  var pins = panel.labels().filter(label => label.words().to_int() is not none).reversed()
-
-  // What a pin has to keep clear of, and by how far.
-  end = pockets[board.scenes[tale.turns.size].pocket_of(board.telling.traced_name())]
-  var obstacles =
-    darts.map(dart => (dart.point(), 21.0)) + panel.bead_names().map(name => (name.point(), 27.0))
-  obstacles.push((end, 37.0))
-  for index, leg in plain.legs(tale, board.telling.traced_name()) {
-    if leg.size == 1 { continue }
-    dart = darts.pop() else panic("a leg wasn't drawn")
-    expect dart.attribute("fill") == if index % 2 == 0 { "#ffe14d" } else { "#6f7dff" }
-
-    // An arrow ends 18 short of its pocket, and in the widest lane it's 56 to one side.
-    expect dart.point().distance(pockets[leg[leg.size - 1]]) < 59.0
-
-    // Its shaft is drawn just before it, and leads up to it from the leg's first pocket.
-    at = panel.elements.find(dart) else panic("the dart is in the panel")
-    shaft = reading.points_in(panel.elements[at - 1].attribute("d"))
-    expect shaft[0].distance(pockets[leg[0]]) < 57.0
-    expect dart.heads(shaft[shaft.size - 4], shaft[shaft.size - 1])
-
-    // In these games, only an arrow of a single step is ever too short to have room for a pin.
-    spots = clay.spots_along(List.filled_by(leg.size, step => shaft[3 * step]))
-    has_room = spots.any(spot => obstacles.all(((middle, gap)) => middle.distance(spot) > gap))
-    if leg.size == 2 and not has_room { continue }
-
-    // The pin is on this arrow, and not on one beside it.
-    pin = pins.pop() else panic("a leg wasn't numbered")
-    expect pin.words() == "{index / 2 + 1}"
-    expect spots.any(spot => spot.distance(pin.point()) < 0.3)
-    obstacles.push((pin.point(), 24.0))
-  }
-
-  expect darts.is_empty() and pins.is_empty()
-}
-
 // Whether an element might hide some of an earlier label. A figure or a line might be anywhere.
 fn may_cover(later: Element, words: Element) -> Bool {
   if later.source.starts_with("/") or later.source.starts_with("g ") { return false }
@@ -143,42 +99,6 @@ test "nothing is painted over any word, and no disc or bead over an arrowhead of
   }
 }
 
-// D1 leaves the garden on day 2, and ends up there again.
-test "a day's number and an arrowhead aren't hidden by the bead at the end of its detour" {
-  board = solved(0, :small)
-  panel = board.panels[board.panels.size - 1]
-  [.., bead] = panel.figures("bead") else panic("the traced bead is drawn last")
-  for pin in panel.labels().filter(label => label.words() == "2") {
-    expect pin.point().distance(bead.point()) > 34.0
-  }
-
-  [.., dart] = panel.figures("dart") else panic("the bead has moved")
-  after_dart = panel.elements[(panel.elements.find(dart) else panic("it's in the panel"))..]
-  expect not after_dart.any(element => element.attribute("r") == "24")
-}
-
-test "a day's number isn't hidden by another's, when a bead keeps to one small loop" {
-  board = solved(1, :medium, "wait ".repeat(6))
-  pins = board.panels[board.panels.size - 1].labels().filter(it => it.words().to_int() is not none)
-  expect pins.size == 10
-  for at, pin in pins {
-    expect pins[..at].all(other => other.point().distance(pin.point()) > 21.0)
-  }
-}
-
-test "in the detour's panel, no pin is on any bead's name, and the names are over the arrows" {
-  set_time_limit(120s)
-  board = if each(true, false) { solved(213, :medium) } else { each_busy_board() }
-  panel = board.panels[board.panels.size - 1]
-  pins = panel.labels().filter(label => label.words().to_int() is not none)
-  last_arrow = panel.elements.find_last_where(it => it.attribute("href") == "#dart") else return
-  expect panel.bead_names().size == 2 * board.telling.scale.pairs
-  for name in panel.bead_names() {
-    expect pins.all(pin => name.gap_to(pin.point()) > 11.0)
-    expect panel.elements[last_arrow..].has(name)
-  }
-}
-
 // On night 4, the crew's way leads past F1.
 test "a bead's name isn't hidden by the termites" {
   elements = solved(213, :medium).panels[7].elements
@@ -199,12 +119,7 @@ test "every word fits the sheet, panel or pin that it's on, however long the see
   expect board.heading.labels().all(label => is_within(label, 0.0, far_corner(board.heading).x))
   for panel in board.panels {
     expect panel.labels().first_where(label => not is_within(label, 0.0, 560.0)) is none
-    for at, label in panel.elements {
-      if label.words().to_int() is none { continue }
-      pin = panel.elements[..at].last_where(it => it.source.starts_with("circle "))
-        else panic("a day's number is on a pin")
-      expect label.place() == pin.place() and label.reach().x <= pin.number("r")
-    }
+    expect panel.pins().all(pin => pin.number.reach().x <= 11.0)
   }
 }
 

@@ -1,70 +1,98 @@
 import ../air { Breath }
 import ../growing { Scale }
-import ../plain
-import ./boards { Board, at_par, each_busy_board, solved }
-import ./reading { Picture, dotted, gap, is_in_frame }
+import ./boards { Board, at_par, each_board, each_busy_board, solved }
+import ./reading { dotted, gap, is_in_frame, points_in }
 
-test "a detour that doubles back has a pin for each of its arrows" {
-  (seed, scale, breath, arrows) = each((u64(6), Scale.large, 1, 9), (u64(490), Scale.medium, 2, 7))
-  [.., detour] = solved(seed, scale, breath: breath).panels else panic("it has panels")
-  expect detour.figures("dart").size == arrows
-  expect detour.labels().count(label => label.words().to_int() is not none) == arrows
-}
+test "the detour starts at a hoop, and has an arrow for each leg, gold by day and blue by night" {
+  board = each_board()
+  if board.telling.tale.turns.is_empty() { return }
+  (panel, pockets) = (board.detour(), board.plan.pockets)
+  expect panel.places_of("hoop") == [pockets[board.telling.traced.home].text()]
+  var darts = panel.figures("dart").reversed()
+  for (index, leg) in board.legs() {
+    dart = darts.pop() else panic("a leg wasn't drawn")
+    expect dart.attribute("fill") == if index % 2 == 0 { "#ffe14d" } else { "#6f7dff" }
 
-data DrawnArrow { colour: Text, shaft: List<Point>, head: List<Point> }
-data DrawnPin { colour: Text, day: Text, middle: Point }
+    // An arrow ends 18 short of its pocket, and in the widest lane it's 56 to one side.
+    expect dart.point().distance(pockets[leg[leg.size - 1]]) < 59.0
 
-fn arrows_in(detour: Picture) -> List<DrawnArrow> {
-  var all = List<DrawnArrow>()
-  for at, dart in detour.elements {
-    if dart.attribute("href") != "#dart" { continue }
-    head = [(9.0, 0.0), (-7.0, -10.0), (-7.0, 10.0), (9.0, 0.0)]
-    all.push(DrawnArrow {
-      colour: dart.attribute("fill"),
-      shaft: detour.elements[at - 1].course(),
-      head: dotted(head.map(((x, y)) => dart.applied_to(Point { x, y }))),
-    })
+    // Its shaft is drawn just before it, and leads up to it from the leg's first pocket.
+    at = panel.elements.find(dart) else panic("the dart is in the panel")
+    shaft = points_in(panel.elements[at - 1].attribute("d"))
+    expect shaft.size == 3 * leg.size - 2 and shaft[0].distance(pockets[leg[0]]) < 57.0
+    expect dart.heads(shaft[shaft.size - 4], shaft[shaft.size - 1])
   }
 
-  all
+  expect darts.is_empty()
 }
 
-fn pins_in(detour: Picture) -> List<DrawnPin> {
-  detour.elements.filter(it => it.attribute("r") == "11").map(disc => DrawnPin {
-    colour: disc.attribute("fill"),
-    day: detour.words_at(disc.point()).join(" "),
-    middle: disc.point(),
-  })
+// The busy games, and three that once had something hidden. In mound 0, D1 leaves the garden on
+// day 2 and ends up there again. In mound 1, a bead keeps to one small loop.
+fn each_crowded_detour() -> Board {
+  if each(true, false) { return each_busy_board() }
+  (seed, scale, waits) = each((0, Scale.small, 0), (1, Scale.medium, 6), (213, Scale.medium, 0))
+  solved(u64(seed), scale, "wait ".repeat(waits))
 }
 
-// The thin white lines, each from a pin to an arrow.
-fn tethers_in(detour: Picture) -> List<List<Point>> {
-  detour.lines_of("#fff").map(path => reading.points_in(path))
+test "a detour's arrows are over the traced bead's halo, and under every bead's name" {
+  set_time_limit(120s)
+  board = each_crowded_detour()
+  panel = board.detour()
+  last_arrow = panel.elements.find_last_where(it => it.attribute("href") == "#dart") else return
+  later = panel.elements[last_arrow..]
+  expect not later.any(element => element.attribute("r") == "24")
+  expect panel.bead_names().size == 2 * board.telling.scale.pairs
+  expect panel.bead_names().all(name => later.has(name))
 }
 
-fn Board.detour(self) -> read Picture { @panels[@panels.size - 1] }
+test "a detour that doubles back, or keeps to one small loop, has a pin for each of its arrows" {
+  (seed, scale, breath, waits, arrows) =
+    each((6, Scale.large, 1, 0, 9), (490, Scale.medium, 2, 0, 7), (1, Scale.medium, 3, 6, 10))
+  board = solved(u64(seed), scale, "wait ".repeat(waits), breath)
+  expect board.detour().arrows().size == arrows and board.detour().pins().size == arrows
+}
+
+test "in any game, an arrow that has room for its day's pin has the pin on it" {
+  board = each_board()
+  (panel, arrows) = (board.detour(), board.detour().arrows())
+  var pins = panel.pins().reversed()
+
+  // What a pin has to keep clear of, and by how far.
+  var obstacles = panel.figures("dart").map(dart => (dart.point(), 21.0))
+  obstacles.extend(panel.bead_names().map(name => (name.point(), 27.0)))
+  obstacles.push((board.journeys_end(), 37.0))
+  for at, (index, leg) in board.legs() {
+    // In these games, only an arrow of a single step is ever too short to have room for a pin.
+    spots = arrows[at].shaft
+    has_room = spots.any(spot => obstacles.all(((middle, reach)) => middle.distance(spot) > reach))
+    if leg.size == 2 and not has_room { continue }
+
+    // The pin is on this arrow, and not on one beside it.
+    pin = pins.pop() else panic("a leg wasn't numbered")
+    expect pin.number.words() == "{index / 2 + 1}" and gap(pin.middle, spots) < 0.3
+    obstacles.push((pin.middle, 24.0))
+  }
+
+  expect pins.is_empty()
+}
 
 fn expect_pins_clear(board: Board) {
-  (arrows, pins) = (arrows_in(board.detour()), pins_in(board.detour()))
-  end = board.scenes[board.scenes.size - 1].pocket_of(board.telling.traced_name())
+  (arrows, pins) = (board.detour().arrows(), board.detour().pins())
   for at, pin in pins {
     expect is_in_frame(pin.middle, 11.0)
     expect arrows.all(arrow => gap(pin.middle, arrow.head) > 11.0)
     expect pins[..at].all(other => other.middle.distance(pin.middle) > 22.0)
-    expect board.plan.pockets[end].distance(pin.middle) > 35.0
+    expect board.journeys_end().distance(pin.middle) > 35.0
     expect board.detour().bead_names().all(name => name.gap_to(pin.middle) > 12.5)
   }
 }
 
 // Each arrow has its day's pin, and there's no doubt about which arrow a pin is for.
 fn expect_every_day(board: Board) {
-  (arrows, pins) = (arrows_in(board.detour()), pins_in(board.detour()))
-  var days = List<Text>(), tethers = tethers_in(board.detour())
-  for index, leg in plain.legs(board.telling.tale, board.telling.traced_name()) {
-    if leg.size > 1 { days.push("{index / 2 + 1}") }
-  }
-
-  expect pins.map(pin => pin.day) == days
+  (arrows, pins) = (board.detour().arrows(), board.detour().pins())
+  var tethers = board.detour().tethers()
+  expect pins.map(pin => board.detour().words_at(pin.middle).join(" "))
+    == board.legs().map(((index, _)) => "{index / 2 + 1}")
   expect pins.map(pin => pin.colour) == arrows.map(arrow => arrow.colour)
   for at, pin in pins {
     var foot = pin.middle
@@ -120,7 +148,7 @@ test "a tether doesn't run under another pin, where a bead circles one small loo
   expect_days_of_every_bead(at_par(192922266741515, :large, 1))
 }
 
-test "in any game, a pin is inside the panel, and off the arrowheads, names and traced bead" {
+test "in any game, a pin is inside the panel, and off the arrowheads, pins, names and traced bead" {
   set_time_limit(120s)
-  expect_pins_clear(each_busy_board())
+  expect_pins_clear(each_crowded_detour())
 }
