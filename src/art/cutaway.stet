@@ -7,6 +7,7 @@ import ../notation { vent_name }
 import ../story { Bead, Snapshot, Story }
 import ./clay { Disc, Point, coil, disc, label, rolled, slab, stamp }
 import ./model { Plan }
+import ./palette
 import ./termites
 import ./thread
 
@@ -23,9 +24,6 @@ table colour_of(air: Air) -> Str {
   :damp  => "#14267d"
   :stale => "#b3a398"
 }
-
-const ink = "#2b1a12"
-pub const draught_colour = "#f08a24"
 
 // How far a vent's letter reaches from its middle.
 const letter_reach = 12.0
@@ -82,7 +80,7 @@ fn has_vent(tale: Story, one: Pocket, other: Pocket) -> Bool {
 
 // Lines the open loop, with arrows that show which way the air is about to go.
 fn draught(tale: Story, plan: Plan, way: [Pocket]) -> Html {
-  var pieces: List<Html> = [coil(plan.line(way), draught_colour, 17)]
+  var pieces: List<Html> = [coil(plan.line(way), palette.orange, 17)]
   for step in 1..way.size {
     (from, to) = (plan.pockets[way[step - 1]], plan.pockets[way[step]])
     if not has_vent(tale, way[step - 1], way[step]) {
@@ -183,7 +181,8 @@ fn names(tale: Story, plan: Plan, snapshot: Snapshot) -> Html {
   for pocket, bead in snapshot.beads {
     name = tale.name_of(bead) else continue
     air = tale.air_of(bead)
-    words = label(name, plan.pockets[pocket], 16, if air is :damp { "#fff" } else { ink })
+    words =
+      label(name, plan.pockets[pocket], 16, if air is :damp { palette.white } else { palette.ink })
     all.push(edged([words], colour_of(air)))
   }
 
@@ -193,10 +192,10 @@ fn names(tale: Story, plan: Plan, snapshot: Snapshot) -> Html {
 fn letters(tale: Story, plan: Plan) -> Html {
   var all = List<Html>()
   for vent, passage in tale.mound.tunnels.vents {
-    all.push(label(vent_name(vent), plan.middle(passage).shifted(0.0, -1.0), 20, "#fff"))
+    all.push(label(vent_name(vent), plan.middle(passage).shifted(0.0, -1.0), 20, palette.white))
   }
 
-  edged(all, ink)
+  edged(all, palette.ink)
 }
 
 fn edged(labels: [Html], colour: Str) -> Html {

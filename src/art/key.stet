@@ -1,25 +1,25 @@
 // The key to a storyboard's marks.
 import markup
 import ./clay { Point, coil, rolled, stamp }
-import ./cutaway
+import ./palette
 import ./termites
 import ./thread
 
 pub const entry_height = 58
 
 // A mark's `sign` is a piece of SVG that it's drawn with, and that nothing else in a panel is.
-pub table Mark | sign: Str          | meaning: Str {
-  draught      | "stroke='#f08a24'" | "Orange: the open loop, and the air's way"
-  halo         | "fill='#ff4fa3'"   | "Pink ring: the bead that's traced"
-  next_steps   | "stroke='#ff4fa3'" | "Pink line: that bead's next steps"
-  hoop         | "'#hoop'"          | "Hoop: where it lands, or its detour began"
-  day_arrow    | "stroke='#ffe14d'" | "Gold arrow: its way by day"
-  night_arrow  | "stroke='#6f7dff'" | "Blue arrow: its way by night"
-  pin          | "class='pin'"      | "Pin: the number of that day or night"
-  tether       | "class='tether'"   | "White line: the arrow that a pin is for"
-  socket       | "'#socket'"        | "Red dots: where a plug goes"
-  crowd        | "gatherer'"        | "Termites round a plug: lift this one next"
-  patch        | "'#patch'"         | "White patch: carry it to this vent"
+pub table Mark | sign: Str                   | meaning: Str {
+  draught      | "stroke='{palette.orange}'" | "Orange: the open loop, and the air's way"
+  halo         | "fill='{palette.pink}'"     | "Pink ring: the bead that's traced"
+  next_steps   | "stroke='{palette.pink}'"   | "Pink line: that bead's next steps"
+  hoop         | "'#hoop'"                   | "Hoop: where it lands, or its detour began"
+  day_arrow    | "stroke='{palette.gold}'"   | "Gold arrow: its way by day"
+  night_arrow  | "stroke='{palette.blue}'"   | "Blue arrow: its way by night"
+  pin          | "class='pin'"               | "Pin: the number of that day or night"
+  tether       | "class='tether'"            | "White line: the arrow that a pin is for"
+  socket       | "'#socket'"                 | "Red dots: where a plug goes"
+  crowd        | "gatherer'"                 | "Termites round a plug: lift this one next"
+  patch        | "'#patch'"                  | "White patch: carry it to this vent"
 }
 
 // This looks at what was drawn, since there may have been no room for a mark such as a pin.
@@ -32,9 +32,9 @@ fn sample(mark: Mark, at: Point) -> Html {
   (left, right) = (at.shifted(-22.0, 0.0), at.shifted(22.0, 0.0))
   line = clay.curve([left, right])
   match mark {
-    :draught => rolled([coil(line, cutaway.draught_colour, 17), stamp("arrow", at)])
-    :halo => rolled([thread.halo(at), stamp("bead", at, 0.0, 1.15, "#fff3dc")])
-    :next_steps => rolled([coil(line, thread.pink, 17), stamp("arrow", at)])
+    :draught => rolled([coil(line, palette.orange, 17), stamp("arrow", at)])
+    :halo => rolled([thread.halo(at), stamp("bead", at, 0.0, 1.15, palette.cream)])
+    :next_steps => rolled([coil(line, palette.pink, 17), stamp("arrow", at)])
     :hoop => rolled([stamp("hoop", at, scale: 0.8)])
     :day_arrow => thread.arrow([left, right], :day)
     :night_arrow => thread.arrow([left, right], :night)
@@ -53,7 +53,7 @@ fn sample(mark: Mark, at: Point) -> Html {
 // A strip that's as wide as a panel, with its top left corner here.
 pub fn entry(mark: Mark, x: Int, y: Int) -> Html {
   start = Point { x: 96.0, y: 26.0 }
-  words = clay.fitted_label(mark.meaning, start, 18, "#fff3dc", room: clay.width - 110)
+  words = clay.fitted_label(mark.meaning, start, 18, palette.cream, room: clay.width - 110)
   """
     <g class="key" transform="translate({x} {y})">
     <rect width="{clay.width}" height="52" rx="18" fill="#54392c"/>

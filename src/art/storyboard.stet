@@ -6,13 +6,12 @@ import ./clay { Point, fitted_label }
 import ./cutaway
 import ./key
 import ./model { Plan }
+import ./palette
 
 const gutter = 28
 const header_height = 150
 const caption_height = 72
 const panel_height = clay.height + caption_height
-
-const cream = "#fff3dc"
 
 data Panel { picture: Html, title: Text, caption: Text }
 
@@ -75,7 +74,7 @@ fn line(text: Str, width: Int, y: Int, size: Int, colour: Str) -> Html {
 fn frame(panel: Panel, x: Int, y: Int) -> Html {
   """
     <g class="panel" transform="translate({x} {y})">
-    <rect width="{clay.width}" height="{panel_height}" rx="{clay.corner_radius}" fill="{cream}"/>
+    <rect width="{clay.width}" height="{panel_height}" rx="{clay.corner_radius}" fill="{palette.cream}"/>
     <g clip-path="url(#frame)">{panel.picture}</g>
     {line(panel.title, clay.width, clay.height + 22, 25, "#a3401b")}
     {line(panel.caption, clay.width, clay.height + 50, 17, "#4a2c1c")}
@@ -87,7 +86,7 @@ fn frame(panel: Panel, x: Int, y: Int) -> Html {
 fn header(telling: Telling, width: Int) -> Html {
   Html.join([
     line("The Mound Breathes Back", width, 46, 38, "#f6b25e"),
-    line(telling.heading(), width, 88, 21, cream),
+    line(telling.heading(), width, 88, 21, palette.cream),
     line(aim(telling), width, 120, 16, "#e0c7a8"),
   ])
 }

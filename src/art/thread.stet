@@ -4,8 +4,7 @@ import ../air { Phase, Pocket }
 import ../story { Bead, Story }
 import ./clay { Disc, Point, coil, curve, disc, fitted_label, rolled, stamp }
 import ./model { Plan }
-
-pub const pink = "#ff4fa3"
+import ./palette
 
 pub const halo_radius = 24
 const name_radius = 14
@@ -16,18 +15,18 @@ const tether_radius = 3
 const knot_radius = 5
 
 table colours(phase: Phase) -> (Str, Str) {
-  :day   => ("#ffe14d", "#2b1a12")
-  :night => ("#6f7dff", "#fff")
+  :day   => (palette.gold, palette.ink)
+  :night => (palette.blue, palette.white)
 }
 
 // Goes under the traced bead, to ring it.
-pub fn halo(at: Point) -> Html { disc(at, halo_radius, pink) }
+pub fn halo(at: Point) -> Html { disc(at, halo_radius, palette.pink) }
 
 // Where the bead is about to go in the turn with this index. This goes under the beads too.
 pub fn next_leg(tale: Story, plan: Plan, bead: Bead, turn: Int) -> Html {
   leg = tale.leg(bead, turn)
   if leg.size == 1 { return "" }
-  var pieces: List<Html> = [coil(plan.line(leg), pink, 17)]
+  var pieces: List<Html> = [coil(plan.line(leg), palette.pink, 17)]
   for step in 1..leg.size {
     (from, to) = (plan.pockets[leg[step - 1]], plan.pockets[leg[step]])
     pieces.push(stamp("arrow", from.toward(to, 0.5), from.bearing(to)))
@@ -113,8 +112,8 @@ pub fn pin(spot: Point, day: Int, phase: Phase) -> Html {
 // Ties the pin at this spot to its arrow, with a knot at the tether's foot.
 pub fn tether(spot: Point, foot: Point) -> Html {
   line = "M{spot.text()}L{foot.text()}"
-  edging = [coil(line, "#2b1a12", 5), disc(foot, knot_radius, "#2b1a12")]
-  "<g class='tether'>{edging}{coil(line, "#fff", 2)}{disc(foot, 3, "#fff")}</g>"
+  edging = [coil(line, palette.ink, 5), disc(foot, knot_radius, palette.ink)]
+  "<g class='tether'>{edging}{coil(line, palette.white, 2)}{disc(foot, 3, palette.white)}</g>"
 }
 
 // Pins each leg's day on its arrow, clear of the arrowheads, the other pins, the `named` beads'
