@@ -9,9 +9,6 @@ pub const width = 560
 pub const height = 640
 pub const corner_radius = 26
 
-// The size of a named bead, which its name fits inside.
-pub const bead_radius = 17
-
 pub data Point { x: F64, y: F64 }
 
 pub fn Point.shifted(self, x: F64, y: F64) -> Point { Point { x: @x + x, y: @y + y } }
@@ -130,6 +127,11 @@ pub fn fitted_label(text: Str, at: Point, size: Int, colour: Str, room: Int) -> 
 
   tenths = text.bytes.sum(letter => if letter.is_digit() { 7 } else { 6 })
   label(text, at, min(size, 10 * room / tenths), colour)
+}
+
+// Outlines the labels, so that they can be read over anything.
+pub fn edged(labels: [Html], colour: Str) -> Html {
+  "<g stroke='{colour}' stroke-width='3' paint-order='stroke'>{labels}</g>"
 }
 
 // Rounds the pieces off, and lifts them from what's behind.

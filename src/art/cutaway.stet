@@ -1,11 +1,11 @@
 // One picture of the mound, with its sky, beads and plugs.
 import markup
 import ../air { Phase, Pocket, Ring }
-import ../game { Air }
 import ../hints { Nudge }
 import ../notation { vent_name }
 import ../story { Bead, Snapshot, Story }
-import ./clay { Disc, Point, coil, disc, label, rolled, slab, stamp }
+import ./beads
+import ./clay { Disc, Point, coil, edged, label, rolled, slab, stamp }
 import ./model { Plan }
 import ./palette
 import ./termites
@@ -18,15 +18,12 @@ table Sky | colour: Str | glow: Str {
   night   | "#2a3170"   | "#414a96"
 }
 
-// A damp bead is dark against the garden's green, and has a pale rim against the dark tunnels.
-table colour_of(air: Air) -> Str {
-  :fresh => "#8fe6ff"
-  :damp  => "#14267d"
-  :stale => "#b3a398"
-}
-
 // How far a vent's letter reaches from its middle.
 const letter_reach = 12.0
+
+// The signpost's corners are about 9.5 from its middle. The rest is a gap for the termites to
+// leave.
+const signpost_radius = 13
 
 fn at(x: F64, y: F64) -> Point { Point { x, y } }
 
@@ -103,7 +100,8 @@ fn signpost(tale: Story, plan: Plan, snapshot: Snapshot, traced: Bead, way: [Poc
     ends = [way[step - 1], way[step]]
     (from, to) = (plan.pockets[ends[0]], plan.pockets[ends[1]])
     (middle, bearing) = (from.toward(to, 0.5), from.bearing(to))
-    gaps = ends.map(end => from.distance(middle) - reach_of(tale, snapshot.beads[end], traced))
+    gaps =
+      ends.map(end => from.distance(middle) - beads.reach_of(tale, snapshot.beads[end], traced))
     if not has_vent(tale, ends[0], ends[1]) {
       places.push(Signpost { spot: middle, bearing, room: min(gaps[0], gaps[1]) })
       continue
@@ -118,16 +116,6 @@ fn signpost(tale: Story, plan: Plan, snapshot: Snapshot, traced: Bead, way: [Poc
   places.max_by(place => place.room) else panic("a loop has steps")
 }
 
-// How far a bead reaches from its middle, with any rim or halo.
-fn reach_of(tale: Story, bead: Bead, traced: Bead) -> F64 {
-  if bead == traced { return F64(thread.halo_radius) }
-  match tale.air_of(bead) {
-    :fresh => 17.5
-    :damp => 20.5
-    :stale => 14.0
-  }
-}
-
 // An arrow reaches 6.25 each way along its line, and shrinks a little if it has less room.
 fn Signpost.arrow(self) -> Html {
   stamp("arrow", @spot, @bearing, (@room / 6.25).clamp(0.7, 1.0))
@@ -135,8 +123,8 @@ fn Signpost.arrow(self) -> Html {
 
 // What no termite may tread on, which is the signpost and the beads that have names.
 fn off_limits(tale: Story, plan: Plan, snapshot: Snapshot, sign: Signpost) -> List<Disc> {
-  named_spots(tale, plan, snapshot).map(middle => Disc { middle, radius: clay.bead_radius })
-    + [Disc { middle: sign.spot, radius: 13 }]
+  beads.named_spots(tale, plan, snapshot).map(middle => Disc { middle, radius: beads.face_radius })
+    + [Disc { middle: sign.spot, radius: signpost_radius }]
 }
 
 fn vents(tale: Story, plan: Plan, is_plugged: [Bool]) -> Html {
@@ -150,45 +138,6 @@ fn vents(tale: Story, plan: Plan, is_plugged: [Bool]) -> Html {
   rolled(pieces)
 }
 
-// A bead keeps its size and the angle of its thumbprint wherever it goes.
-fn bead_at(tale: Story, bead: Bead, here: Point) -> Html {
-  air = tale.air_of(bead)
-  scale = if air is :stale { 0.9 } else { 1.15 }
-  angle = F64(bead.home * 137 % 360)
-  rim: Html = if air is :damp { stamp("rim", here, angle, scale) } else { "" }
-  "{rim}{stamp("bead", here, angle, scale, colour_of(air))}"
-}
-
-// Where the beads that have names are.
-fn named_spots(tale: Story, plan: Plan, snapshot: Snapshot) -> List<Point> {
-  tale.named_beads().map(bead => plan.pockets[story.pocket_of(snapshot.beads, bead)])
-}
-
-fn beads(tale: Story, plan: Plan, snapshot: Snapshot, traced: Bead) -> Html {
-  var pieces = List<Html>()
-  for pocket, bead in snapshot.beads {
-    here = plan.pockets[pocket]
-    if bead == traced { pieces.push(thread.halo(here)) }
-    pieces.push(bead_at(tale, bead, here))
-  }
-
-  rolled(pieces)
-}
-
-// Each name is edged in its bead's colour, so that it can be read where an arrow runs under it.
-fn names(tale: Story, plan: Plan, snapshot: Snapshot) -> Html {
-  var all = List<Html>()
-  for pocket, bead in snapshot.beads {
-    name = tale.name_of(bead) else continue
-    air = tale.air_of(bead)
-    words =
-      label(name, plan.pockets[pocket], 16, if air is :damp { palette.white } else { palette.ink })
-    all.push(edged([words], colour_of(air)))
-  }
-
-  Html.join(all)
-}
-
 fn letters(tale: Story, plan: Plan) -> Html {
   var all = List<Html>()
   for vent, passage in tale.mound.tunnels.vents {
@@ -198,13 +147,9 @@ fn letters(tale: Story, plan: Plan) -> Html {
   edged(all, palette.ink)
 }
 
-fn edged(labels: [Html], colour: Str) -> Html {
-  "<g stroke='{colour}' stroke-width='3' paint-order='stroke'>{labels}</g>"
-}
-
 // The beads' names and the vents' letters. These go on last, so that nothing hides them.
 fn lettering(tale: Story, plan: Plan, snapshot: Snapshot) -> Html {
-  "{names(tale, plan, snapshot)}{letters(tale, plan)}"
+  "{beads.names(tale, plan, snapshot)}{letters(tale, plan)}"
 }
 
 // Draws on top of the figure named "model", which `model.sculpt` makes.
@@ -232,7 +177,7 @@ pub fn of_turn(tale: Story, plan: Plan, traced: Bead, index: Int) -> Html {
     draught(tale, plan, way),
     thread.next_leg(tale, plan, traced, index),
     footprints,
-    beads(tale, plan, before, traced),
+    beads.draw(tale, plan, before, traced),
     vents(tale, plan, is_plugged),
     workers,
     sign.arrow(),
@@ -274,7 +219,7 @@ pub fn of_ending(tale: Story, plan: Plan, traced: Bead, nudge: Nudge?) -> Html {
     scenery(tale, plan, last_sky(tale)),
     trail,
     draught(tale, plan, way),
-    beads(tale, plan, now, traced),
+    beads.draw(tale, plan, now, traced),
     vents(tale, plan, now.position.is_plugged),
     socket,
     workers,
@@ -288,21 +233,21 @@ pub fn of_detour(tale: Story, plan: Plan, traced: Bead, is_at_par: Bool) -> Html
   now = tale.latest()
   end = plan.pockets[story.pocket_of(now.beads, traced)]
   legs = thread.whole_journey(tale, plan, traced, is_at_par)
-  (tethers, pins) = thread.pins(legs, named_spots(tale, plan, now), end, is_at_par)
+  (tethers, pins) = thread.pins(legs, beads.named_spots(tale, plan, now), end, is_at_par)
   Html.join([
     scenery(tale, plan, last_sky(tale)),
-    beads(tale, plan, now, traced),
+    beads.draw(tale, plan, now, traced),
     vents(tale, plan, now.position.is_plugged),
     letters(tale, plan),
     "<rect width='{clay.width}' height='{clay.height}' fill='#23122e' opacity='.55'/>",
     rolled([
       stamp("hoop", plan.pockets[traced.home]),
-      thread.halo(end),
-      bead_at(tale, traced, end),
+      beads.halo(end),
+      beads.bead_at(tale, traced, end),
     ]),
     thread.arrows(legs),
     tethers,
-    names(tale, plan, now),
+    beads.names(tale, plan, now),
     pins,
   ])
 }

@@ -1,5 +1,6 @@
 // The key to a storyboard's marks.
 import markup
+import ./beads
 import ./clay { Point, coil, rolled, stamp }
 import ./palette
 import ./termites
@@ -33,7 +34,7 @@ fn sample(mark: Mark, at: Point) -> Html {
   line = clay.curve([left, right])
   match mark {
     :draught => rolled([coil(line, palette.orange, 17), stamp("arrow", at)])
-    :halo => rolled([thread.halo(at), stamp("bead", at, 0.0, 1.15, palette.cream)])
+    :halo => rolled([beads.halo(at), beads.blank(at)])
     :next_steps => rolled([coil(line, palette.pink, 17), stamp("arrow", at)])
     :hoop => rolled([stamp("hoop", at, scale: 0.8)])
     :day_arrow => thread.arrow([left, right], :day)

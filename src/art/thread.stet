@@ -2,12 +2,11 @@
 import markup
 import ../air { Phase, Pocket }
 import ../story { Bead, Story }
+import ./beads
 import ./clay { Disc, Point, coil, curve, disc, fitted_label, rolled, stamp }
 import ./model { Plan }
 import ./palette
 
-pub const halo_radius = 24
-const name_radius = 14
 const pin_radius = 11
 const dart_radius = 8
 const shaft_radius = 4
@@ -18,9 +17,6 @@ table colours(phase: Phase) -> (Str, Str) {
   :day   => (palette.gold, palette.ink)
   :night => (palette.blue, palette.white)
 }
-
-// Goes under the traced bead, to ring it.
-pub fn halo(at: Point) -> Html { disc(at, halo_radius, palette.pink) }
 
 // Where the bead is about to go in the turn with this index. This goes under the beads too.
 pub fn next_leg(tale: Story, plan: Plan, bead: Bead, turn: Int) -> Html {
@@ -121,8 +117,8 @@ pub fn tether(spot: Point, foot: Point) -> Html {
 // pin stands nearby on a tether, and in any other game it goes without.
 // Returns the tethers, which go under the names, and then the pins.
 pub fn pins(legs: [Leg], named: [Point], end: Point, is_at_par: Bool) -> (Html, Html) {
-  var taken = named.map(middle => Disc { middle, radius: name_radius })
-  taken.push(Disc { middle: end, radius: halo_radius })
+  var taken = named.map(middle => Disc { middle, radius: beads.name_radius })
+  taken.push(Disc { middle: end, radius: beads.halo_radius })
   for part in legs.flat_map(leg => leg.head()) { taken.push_unique(part) }
 
   var spots = List<Point?>()
