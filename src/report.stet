@@ -20,6 +20,8 @@ pub fn Telling.heading(self) -> Text {
   "Mound {@seed}, {@scale.name}. Par is {@par_days.with_noun("day", "days")}."
 }
 
+pub fn Telling.is_at_par(self) -> Bool { @tale.is_won() and @tale.turns.size == 2 * @par_days }
+
 pub fn Telling.verdict(self) -> Text {
   if not @tale.is_won() {
     time = if @tale.latest().position.phase is :day { "dawn" } else { "dusk" }
@@ -27,7 +29,7 @@ pub fn Telling.verdict(self) -> Text {
   }
 
   days = @tale.turns.size / 2
-  score = if days == @par_days { "at par" } else { "{(days - @par_days).with_commas()} over par" }
+  score = if @is_at_par() { "at par" } else { "{(days - @par_days).with_commas()} over par" }
   "The queen breathes easy after {days.with_noun("day", "days")}, {score}."
 }
 

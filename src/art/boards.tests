@@ -167,6 +167,14 @@ pub fn each_busy_board() -> Board {
   solved(seed, scale, "wait ".repeat(turns), breath)
 }
 
+// The busy games, and three that once had something hidden. In mound 0, D1 leaves the garden on
+// day 2 and ends up there again. In mound 1, a bead keeps to one small loop.
+pub fn each_crowded_detour() -> Board {
+  if each(true, false) { return each_busy_board() }
+  (seed, scale, waits) = each((0, Scale.small, 0), (1, Scale.medium, 6), (213, Scale.medium, 0))
+  solved(u64(seed), scale, "wait ".repeat(waits))
+}
+
 // Wins at par and over par, and aimless games that end at the first dawn, a dusk or a later dawn.
 pub fn each_board() -> Board {
   if each(false, true) {

@@ -3,9 +3,11 @@ import markup
 import ../air { Phase, Pocket, Ring }
 import ../hints { Nudge }
 import ../notation { vent_name }
+import ../report { Telling }
 import ../story { Bead, Snapshot, Story }
 import ./beads
 import ./clay { Disc, Point, coil, edged, label, rolled, slab, stamp }
+import ./detour
 import ./model { Plan }
 import ./palette
 import ./termites
@@ -229,26 +231,14 @@ pub fn of_ending(tale: Story, plan: Plan, traced: Bead, nudge: Nudge?) -> Html {
 }
 
 // The ending again, dimmed, with the traced bead's whole journey laid over it.
-pub fn of_detour(tale: Story, plan: Plan, traced: Bead, is_at_par: Bool) -> Html {
-  now = tale.latest()
-  end = plan.pockets[story.pocket_of(now.beads, traced)]
-  legs = thread.whole_journey(tale, plan, traced, is_at_par)
-  (tethers, pins) = thread.pins(legs, beads.named_spots(tale, plan, now), end, is_at_par)
+pub fn of_detour(telling: Telling, plan: Plan) -> Html {
+  (tale, now) = (telling.tale, telling.tale.latest())
   Html.join([
     scenery(tale, plan, last_sky(tale)),
-    beads.draw(tale, plan, now, traced),
+    beads.draw(tale, plan, now, telling.traced),
     vents(tale, plan, now.position.is_plugged),
     letters(tale, plan),
-    "<rect width='{clay.width}' height='{clay.height}' fill='#23122e' opacity='.55'/>",
-    rolled([
-      stamp("hoop", plan.pockets[traced.home]),
-      beads.halo(end),
-      beads.bead_at(tale, traced, end),
-    ]),
-    thread.arrows(legs),
-    tethers,
-    beads.names(tale, plan, now),
-    pins,
+    detour.overlay(telling, plan),
   ])
 }
 

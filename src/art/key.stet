@@ -2,9 +2,10 @@
 import markup
 import ./beads
 import ./clay { Point, coil, rolled, stamp }
+import ./journey
 import ./palette
+import ./pins { Pin }
 import ./termites
-import ./thread
 
 pub const entry_height = 58
 
@@ -37,10 +38,10 @@ fn sample(mark: Mark, at: Point) -> Html {
     :halo => rolled([beads.halo(at), beads.blank(at)])
     :next_steps => rolled([coil(line, palette.pink, 17), stamp("arrow", at)])
     :hoop => rolled([stamp("hoop", at, scale: 0.8)])
-    :day_arrow => thread.arrow([left, right], :day)
-    :night_arrow => thread.arrow([left, right], :night)
-    :pin => thread.pin(at, 1, :day)
-    :tether => thread.tether(left, right)
+    :day_arrow => journey.arrow([left, right], :day)
+    :night_arrow => journey.arrow([left, right], :night)
+    :pin => Pin { day: 1, phase: :day, spot: at }.head()
+    :tether => Pin { day: 1, phase: :day, spot: left, foot: right }.tether()
     :socket => "{termites.footprints([left, at])}{rolled([stamp("socket", right, scale: 0.9)])}"
     :patch => rolled([stamp("patch", at, scale: 0.75)])
     :crowd => rolled([

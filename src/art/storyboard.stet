@@ -46,10 +46,8 @@ fn panels(telling: Telling, plan: Plan) -> List<Panel> {
   })
 
   if not tale.turns.is_empty() {
-    is_at_par = tale.is_won() and tale.turns.size == 2 * telling.par_days
-    picture = cutaway.of_detour(tale, plan, traced, is_at_par)
     all.push(Panel {
-      picture,
+      picture: cutaway.of_detour(telling, plan),
       title: "{telling.traced_name()}'s detour",
       caption: telling.detour(),
     })
