@@ -1,17 +1,17 @@
 // One picture of the mound, with its sky, beads and plugs.
 import markup
-import ../air { Phase, Pocket, Ring }
+import ../air { Phase }
 import ../hints { Nudge }
 import ../notation { vent_name }
 import ../report { Telling }
 import ../story { Bead, Snapshot, Story }
 import ./beads
-import ./clay { Disc, Point, coil, edged, label, rolled, slab, stamp }
+import ./clay { Disc, Point, edged, label, rolled, slab, stamp }
 import ./detour
+import ./draught { Draught, Signpost }
 import ./model { Plan }
 import ./palette
 import ./termites
-import ./thread
 
 table Sky | colour: Str | glow: Str {
   dawn    | "#f7b9b0"   | "#ffd9a0"
@@ -19,13 +19,6 @@ table Sky | colour: Str | glow: Str {
   dusk    | "#9a6bb0"   | "#f29468"
   night   | "#2a3170"   | "#414a96"
 }
-
-// How far a vent's letter reaches from its middle.
-const letter_reach = 12.0
-
-// The signpost's corners are about 9.5 from its middle. The rest is a gap for the termites to
-// leave.
-const signpost_radius = 13
 
 fn at(x: F64, y: F64) -> Point { Point { x, y } }
 
@@ -66,67 +59,10 @@ fn heavens(sky: Sky) -> Html {
   ])
 }
 
-// The pockets of a loop in the order that the air is about to go, ending where they began.
-fn way_round(ring: Ring, phase: Phase) -> List<Pocket> {
-  var way = ring.pockets + [ring.pockets[0]]
-  if phase is :night { way.reverse() }
-  way
-}
-
-fn has_vent(tale: Story, one: Pocket, other: Pocket) -> Bool {
-  tale.mound.tunnels.vents.any(vent => vent.joins(one, other))
-}
-
-// Lines the open loop, with arrows that show which way the air is about to go.
-fn draught(tale: Story, plan: Plan, way: [Pocket]) -> Html {
-  var pieces: List<Html> = [coil(plan.line(way), palette.orange, 17)]
-  for step in 1..way.size {
-    (from, to) = (plan.pockets[way[step - 1]], plan.pockets[way[step]])
-    if not has_vent(tale, way[step - 1], way[step]) {
-      pieces.push(stamp("arrow", from.toward(to, 0.5), from.bearing(to)))
-    }
-  }
-
-  rolled(pieces)
-}
-
-// The one arrow on the open loop that's sure to be seen, since the termites keep off it and it's
-// drawn over all but the lettering. `room` is how far it is from the nearest bead or letter.
-type Signpost { spot: Point, bearing: F64, room: F64 }
-
-// It goes where there's most room, which is on one of the draught's arrows, or else between a
-// vent's letter and a bead. It mustn't depend on a hint, which adds only its own marks.
-fn signpost(tale: Story, plan: Plan, snapshot: Snapshot, traced: Bead, way: [Pocket]) -> Signpost {
-  var places = List<Signpost>()
-  for step in 1..way.size {
-    ends = [way[step - 1], way[step]]
-    (from, to) = (plan.pockets[ends[0]], plan.pockets[ends[1]])
-    (middle, bearing) = (from.toward(to, 0.5), from.bearing(to))
-    gaps =
-      ends.map(end => from.distance(middle) - beads.reach_of(tale, snapshot.beads[end], traced))
-    if not has_vent(tale, ends[0], ends[1]) {
-      places.push(Signpost { spot: middle, bearing, room: min(gaps[0], gaps[1]) })
-      continue
-    }
-
-    for end, direction in [bearing + 180.0, bearing] {
-      room = (gaps[end] - letter_reach) / 2.0
-      places.push(Signpost { spot: middle.stepped(direction, letter_reach + room), bearing, room })
-    }
-  }
-
-  places.max_by(place => place.room) else panic("a loop has steps")
-}
-
-// An arrow reaches 6.25 each way along its line, and shrinks a little if it has less room.
-fn Signpost.arrow(self) -> Html {
-  stamp("arrow", @spot, @bearing, (@room / 6.25).clamp(0.7, 1.0))
-}
-
 // What no termite may tread on, which is the signpost and the beads that have names.
 fn off_limits(tale: Story, plan: Plan, snapshot: Snapshot, sign: Signpost) -> List<Disc> {
   beads.named_spots(tale, plan, snapshot).map(middle => Disc { middle, radius: beads.face_radius })
-    + [Disc { middle: sign.spot, radius: signpost_radius }]
+    + [sign.clearing()]
 }
 
 fn vents(tale: Story, plan: Plan, is_plugged: [Bool]) -> Html {
@@ -163,26 +99,25 @@ fn scenery(tale: Story, plan: Plan, sky: Sky) -> Html {
 // its way, and the loop that's lit is the one that it will leave open.
 pub fn of_turn(tale: Story, plan: Plan, traced: Bead, index: Int) -> Html {
   (before, turn) = (tale.at(index), tale.turns[index])
-  way = way_round(turn.after.ring, turn.phase)
-  sign = signpost(tale, plan, before, traced, way)
+  lit = Draught(tale, plan, before, traced, turn.after.ring)
   var is_plugged = copy before.position.is_plugged
   (footprints, workers) = match turn.move {
     :wait => (Html.join([]), termites.napping(tale.mound, plan))
     :carry(from, to) => {
       is_plugged[from] = false
-      termites.lugging(tale.mound, plan, off_limits(tale, plan, before, sign), from, to)
+      termites.lugging(tale.mound, plan, off_limits(tale, plan, before, lit.signpost), from, to)
     }
   }
 
   Html.join([
     scenery(tale, plan, if turn.phase is :day { :day } else { :night }),
-    draught(tale, plan, way),
-    thread.next_leg(tale, plan, traced, index),
+    lit.ribbon,
+    draught.next_leg(tale, plan, traced, index),
     footprints,
     beads.draw(tale, plan, before, traced),
     vents(tale, plan, is_plugged),
     workers,
-    sign.arrow(),
+    lit.signpost.arrow(),
     lettering(tale, plan, before),
   ])
 }
@@ -197,8 +132,7 @@ pub fn tag(words: Str, phase: Phase) -> Html {
 // How things stand after the last turn. A nudge adds termites, but moves no plug.
 pub fn of_ending(tale: Story, plan: Plan, traced: Bead, nudge: Nudge?) -> Html {
   now = tale.latest()
-  way = way_round(now.ring, now.position.phase)
-  sign = signpost(tale, plan, now, traced, way)
+  lit = Draught(tale, plan, now, traced, now.ring)
   workers: Html = match nudge {
     none => if tale.is_won() { termites.dancing(tale.mound, plan) } else { "" }
     some(:rest) => termites.napping(tale.mound, plan)
@@ -206,7 +140,7 @@ pub fn of_ending(tale: Story, plan: Plan, traced: Bead, nudge: Nudge?) -> Html {
       tale.mound,
       plan,
       now.position.is_plugged,
-      off_limits(tale, plan, now, sign),
+      off_limits(tale, plan, now, lit.signpost),
       from,
     )
   }
@@ -220,12 +154,12 @@ pub fn of_ending(tale: Story, plan: Plan, traced: Bead, nudge: Nudge?) -> Html {
   Html.join([
     scenery(tale, plan, last_sky(tale)),
     trail,
-    draught(tale, plan, way),
+    lit.ribbon,
     beads.draw(tale, plan, now, traced),
     vents(tale, plan, now.position.is_plugged),
     socket,
     workers,
-    sign.arrow(),
+    lit.signpost.arrow(),
     lettering(tale, plan, now),
   ])
 }

@@ -2,6 +2,7 @@
 import markup
 import ./beads
 import ./clay { Point, coil, rolled, stamp }
+import ./draught
 import ./journey
 import ./palette
 import ./pins { Pin }
@@ -34,9 +35,9 @@ fn sample(mark: Mark, at: Point) -> Html {
   (left, right) = (at.shifted(-22.0, 0.0), at.shifted(22.0, 0.0))
   line = clay.curve([left, right])
   match mark {
-    :draught => rolled([coil(line, palette.orange, 17), stamp("arrow", at)])
+    :draught => rolled([coil(line, palette.orange, draught.ribbon_width), stamp("arrow", at)])
     :halo => rolled([beads.halo(at), beads.blank(at)])
-    :next_steps => rolled([coil(line, palette.pink, 17), stamp("arrow", at)])
+    :next_steps => rolled([coil(line, palette.pink, draught.ribbon_width), stamp("arrow", at)])
     :hoop => rolled([stamp("hoop", at, scale: 0.8)])
     :day_arrow => journey.arrow([left, right], :day)
     :night_arrow => journey.arrow([left, right], :night)
