@@ -8,7 +8,8 @@ import ../story { Bead, Snapshot, Story }
 import ./beads
 import ./clay { Disc, Point, edged, label, rolled, slab, stamp }
 import ./detour
-import ./draught { Draught, Signpost }
+import ./draught { Draught }
+import ./layers { Layers }
 import ./model { Plan }
 import ./palette
 import ./termites
@@ -59,12 +60,6 @@ fn heavens(sky: Sky) -> Html {
   ])
 }
 
-// What no termite may tread on, which is the signpost and the beads that have names.
-fn off_limits(tale: Story, plan: Plan, snapshot: Snapshot, sign: Signpost) -> List<Disc> {
-  beads.named_spots(tale, plan, snapshot).map(middle => Disc { middle, radius: beads.face_radius })
-    + [sign.clearing()]
-}
-
 fn vents(tale: Story, plan: Plan, is_plugged: [Bool]) -> Html {
   var pieces = List<Html>()
   for vent, passage in tale.mound.tunnels.vents {
@@ -85,83 +80,81 @@ fn letters(tale: Story, plan: Plan) -> Html {
   edged(all, palette.ink)
 }
 
-// The beads' names and the vents' letters. These go on last, so that nothing hides them.
-fn lettering(tale: Story, plan: Plan, snapshot: Snapshot) -> Html {
-  "{beads.names(tale, plan, snapshot)}{letters(tale, plan)}"
-}
-
 // Draws on top of the figure named "model", which `model.sculpt` makes.
 fn scenery(tale: Story, plan: Plan, sky: Sky) -> Html {
   "{heavens(sky)}<use href='#model'/>{rolled(model.residents(tale.mound, plan))}"
+}
+
+// The mound as a turn's panel or the ending's shows it. A plug that's being lugged is in no vent.
+data View { sky: Sky, snapshot: read Snapshot, is_plugged: [Bool], lit: Draught }
+
+// What no termite may tread on, which is the signpost and the beads that have names.
+fn View.off_limits(self, tale: Story, plan: Plan) -> List<Disc> {
+  named = beads.named_spots(tale, plan, @snapshot)
+  named.map(middle => Disc { middle, radius: beads.face_radius }) + [@lit.signpost.clearing()]
+}
+
+// The whole picture, from the bottom up. The lettering goes on last, so that nothing hides it.
+fn View.stack(self, tale: Story, plan: Plan, traced: Bead, added: [Layers]) -> Html {
+  Html.join([
+    scenery(tale, plan, @sky),
+    Html.join(added.map(it => it.under_loop)),
+    @lit.ribbon,
+    Html.join(added.map(it => it.under_beads)),
+    beads.draw(tale, plan, @snapshot, traced),
+    vents(tale, plan, @is_plugged),
+    Html.join(added.map(it => it.over_plugs)),
+    @lit.signpost.arrow(),
+    beads.names(tale, plan, @snapshot),
+    letters(tale, plan),
+  ])
 }
 
 // The turn with this index, just before the air flows: the beads haven't moved yet, the plug is on
 // its way, and the loop that's lit is the one that it will leave open.
 pub fn of_turn(tale: Story, plan: Plan, traced: Bead, index: Int) -> Html {
   (before, turn) = (tale.at(index), tale.turns[index])
-  lit = Draught(tale, plan, before, traced, turn.after.ring)
   var is_plugged = copy before.position.is_plugged
-  (footprints, workers) = match turn.move {
-    :wait => (Html.join([]), termites.napping(tale.mound, plan))
-    :carry(from, to) => {
-      is_plugged[from] = false
-      termites.lugging(tale.mound, plan, off_limits(tale, plan, before, lit.signpost), from, to)
-    }
+  if turn.move is :carry(from, _) { is_plugged[from] = false }
+  view = View {
+    sky: if turn.phase is :day { :day } else { :night },
+    snapshot: before,
+    is_plugged,
+    lit: Draught(tale, plan, before, traced, turn.after.ring),
   }
 
-  Html.join([
-    scenery(tale, plan, if turn.phase is :day { :day } else { :night }),
-    lit.ribbon,
-    draught.next_leg(tale, plan, traced, index),
-    footprints,
-    beads.draw(tale, plan, before, traced),
-    vents(tale, plan, is_plugged),
-    workers,
-    lit.signpost.arrow(),
-    lettering(tale, plan, before),
-  ])
-}
+  workers = match turn.move {
+    :wait => termites.napping(tale.mound, plan)
+    :carry(from, to) => termites.lugging(tale.mound, plan, view.off_limits(tale, plan), from, to)
+  }
 
-// Hangs in the sky, across from the sun or the moon, and well above any bead.
-pub fn tag(words: Str, phase: Phase) -> Html {
-  spot = at(if phase is :day { 466.0 } else { 104.0 }, 46.0)
-  writing = clay.fitted_label(words, spot.shifted(7.0, 0.0), 20, "#b3261e", room: 134)
-  "{rolled([stamp("tag", spot)])}{writing}"
+  view.stack(tale, plan, traced, [draught.next_leg(tale, plan, traced, index), workers])
 }
 
 // How things stand after the last turn. A nudge adds termites, but moves no plug.
 pub fn of_ending(tale: Story, plan: Plan, traced: Bead, nudge: Nudge?) -> Html {
   now = tale.latest()
-  lit = Draught(tale, plan, now, traced, now.ring)
-  workers: Html = match nudge {
-    none => if tale.is_won() { termites.dancing(tale.mound, plan) } else { "" }
-    some(:rest) => termites.napping(tale.mound, plan)
-    some(:lift(from)) | some(:carry(from, _)) => termites.gathering(
-      tale.mound,
-      plan,
-      now.position.is_plugged,
-      off_limits(tale, plan, now, lit.signpost),
-      from,
-    )
+  view = View {
+    sky: last_sky(tale),
+    snapshot: now,
+    is_plugged: now.position.is_plugged,
+    lit: Draught(tale, plan, now, traced, now.ring),
   }
 
-  (trail, socket) = if nudge is some(:carry(from, to)) {
+  way_to_go = if nudge is some(:carry(from, to)) {
     termites.pointing(tale.mound, plan, from, to)
   } else {
-    (Html.join([]), Html.join([]))
+    Layers {}
   }
 
-  Html.join([
-    scenery(tale, plan, last_sky(tale)),
-    trail,
-    lit.ribbon,
-    beads.draw(tale, plan, now, traced),
-    vents(tale, plan, now.position.is_plugged),
-    socket,
-    workers,
-    lit.signpost.arrow(),
-    lettering(tale, plan, now),
-  ])
+  workers = match nudge {
+    none => if tale.is_won() { termites.dancing(tale.mound, plan) } else { Layers {} }
+    some(:rest) => termites.napping(tale.mound, plan)
+    some(:lift(from)) | some(:carry(from, _)) =>
+      termites.gathering(tale.mound, plan, view.is_plugged, view.off_limits(tale, plan), from)
+  }
+
+  view.stack(tale, plan, traced, [way_to_go, workers])
 }
 
 // The ending again, dimmed, with the traced bead's whole journey laid over it.
@@ -178,4 +171,11 @@ pub fn of_detour(telling: Telling, plan: Plan) -> Html {
 
 fn last_sky(tale: Story) -> Sky {
   if tale.latest().position.phase is :day { :dawn } else { :dusk }
+}
+
+// Hangs in the sky, across from the sun or the moon, and well above any bead.
+pub fn tag(words: Str, phase: Phase) -> Html {
+  spot = at(if phase is :day { 466.0 } else { 104.0 }, 46.0)
+  writing = clay.fitted_label(words, spot.shifted(7.0, 0.0), 20, "#b3261e", room: 134)
+  "{rolled([stamp("tag", spot)])}{writing}"
 }

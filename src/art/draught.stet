@@ -4,6 +4,7 @@ import ../air { Phase, Pocket, Ring }
 import ../story { Bead, Snapshot, Story }
 import ./beads
 import ./clay { Disc, Point, coil, rolled, stamp }
+import ./layers { Layers }
 import ./model { Plan }
 import ./palette
 
@@ -35,14 +36,16 @@ fn Step.has_vent(self, tale: Story) -> Bool {
 }
 
 // Where the bead is about to go in the turn with this index.
-pub fn next_leg(tale: Story, plan: Plan, bead: Bead, turn: Int) -> Html {
+pub fn next_leg(tale: Story, plan: Plan, bead: Bead, turn: Int) -> Layers {
   leg = tale.leg(bead, turn)
-  if leg.size == 1 { return "" }
-  rolled([
+  if leg.size == 1 { return Layers {} }
+  thread = rolled([
     coil(plan.line(leg), palette.pink, ribbon_width),
     Html.join(steps_of(plan, leg).map(step => step.arrow())),
     stamp("hoop", plan.pockets[leg[leg.size - 1]]),
   ])
+
+  Layers { under_beads: thread }
 }
 
 // The marks on an open loop. The ribbon lines it, with an arrow on each step that has no vent.

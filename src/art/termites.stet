@@ -2,6 +2,7 @@
 import markup
 import ../game { Mound, Vent }
 import ./clay { Disc, Point, curve, rolled, stamp }
+import ./layers { Layers }
 import ./model { Plan }
 
 // How far a crew and the plug on their backs reach from their spot.
@@ -56,8 +57,7 @@ pub fn footprints(way: [Point]) -> Html {
 }
 
 // A plug on its way between two vents, with footprints to show where from and where to.
-// Returns the footprints, which go under the beads, and then the rest.
-pub fn lugging(mound: Mound, plan: Plan, off_limits: [Disc], from: Vent, to: Vent) -> (Html, Html) {
+pub fn lugging(mound: Mound, plan: Plan, off_limits: [Disc], from: Vent, to: Vent) -> Layers {
   socket = mound.tunnels.vents[to]
   (start, end) = (plan.middle(mound.tunnels.vents[from]), plan.middle(socket))
   spot = resting_place(mound, plan, off_limits, start, end)
@@ -73,7 +73,7 @@ pub fn lugging(mound: Mound, plan: Plan, off_limits: [Disc], from: Vent, to: Ven
     crew,
     stamp("plug", spot.shifted(0.0, -1.0), 90.0 - 8.0 * F64(facing)),
   ])
-  (footprints([start, spot, end]), workers)
+  Layers { under_beads: footprints([start, spot, end]), over_plugs: workers }
 }
 
 // A termite with its head at a plug. The bearing is from the plug, in degrees.
@@ -125,7 +125,7 @@ pub fn gathering(
   is_plugged: [Bool],
   off_limits: [Disc],
   vent: Vent,
-) -> Html {
+) -> Layers {
   var obstacles = copy plan.pockets, other_plugs = List<Point>()
   for other, passage in mound.tunnels.vents {
     if other == vent { continue }
@@ -143,15 +143,17 @@ pub fn gathering(
     figures.push(best.figure())
   }
 
-  rolled(figures)
+  Layers { over_plugs: rolled(figures) }
 }
 
-// Marks the vent that a plug should go to. Like `lugging`, it returns the lower layer first.
-pub fn pointing(mound: Mound, plan: Plan, from: Vent, to: Vent) -> (Html, Html) {
+// Marks the vent that a plug should go to.
+pub fn pointing(mound: Mound, plan: Plan, from: Vent, to: Vent) -> Layers {
   socket = mound.tunnels.vents[to]
   (start, end) = (plan.middle(mound.tunnels.vents[from]), plan.middle(socket))
-  beneath = Html.join([footprints([start, end]), rolled([stamp("patch", end)])])
-  (beneath, rolled([stamp("socket", end, plan.bearing(socket))]))
+  Layers {
+    under_loop: Html.join([footprints([start, end]), rolled([stamp("patch", end)])]),
+    over_plugs: rolled([stamp("socket", end, plan.bearing(socket))]),
+  }
 }
 
 // The floor on each side of the queen's chamber.
@@ -160,16 +162,17 @@ fn beside_the_queen(mound: Mound, plan: Plan) -> List<Point> {
   [throne.shifted(-96.0, 4.0), throne.shifted(96.0, 4.0)]
 }
 
-pub fn napping(mound: Mound, plan: Plan) -> Html {
-  rolled(beside_the_queen(mound, plan).map(spot => stamp("sleeper", spot, scale: 1.2)))
+pub fn napping(mound: Mound, plan: Plan) -> Layers {
+  figures = beside_the_queen(mound, plan).map(spot => stamp("sleeper", spot, scale: 1.2))
+  Layers { over_plugs: rolled(figures) }
 }
 
-pub fn dancing(mound: Mound, plan: Plan) -> Html {
+pub fn dancing(mound: Mound, plan: Plan) -> Layers {
   var figures = List<Html>()
   for spot in beside_the_queen(mound, plan) {
     figures.push(stamp("termite", spot.shifted(8.0, -8.0), -60.0, 1.2))
     figures.push(stamp("heart", spot.shifted(-18.0, -30.0), -15.0))
   }
 
-  rolled(figures)
+  Layers { over_plugs: rolled(figures) }
 }
