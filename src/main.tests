@@ -1,55 +1,71 @@
 // These tests run the real main on a simulated machine.
 import server/scenarios { CommandResult, read_file, run_command }
 
-// If these change, people's seeds no longer grow the mounds that they did.
-const grown: Str = embed "../test/grow-7.txt"
-const solved: Str = embed "../test/solve-7.txt"
-
-// Each run is a line such as "$ solve 27", and then all that it prints.
 const transcript: Str = embed "../test/printed.txt"
 
 fn with_tool(scene: fn()) { scenarios.run(main, autostart: false, scene) }
 
-// The verdict, the detour and the moves.
-fn ending(arguments: Str) -> List<Text> {
-  outcome = run_command("--size small {arguments}")
-  expect outcome.exit_code == 0
-  outcome.stdout.lines().last_items(3).map(line => "{line}")
+// All that a run prints. It has to succeed, with nothing on standard error.
+fn printed_by(arguments: Str) -> Text {
+  outcome = run_command(arguments)
+  expect outcome.exit_code == 0 and outcome.stderr == "" and outcome.stdout.ends_with("\n")
+  outcome.stdout
 }
 
-test "grow prints the seed's mound" with scenarios {
+// The verdict, the detour and the moves, which are the last lines that `play` and `solve` print.
+fn ending(printed: Str) -> List<Text> { printed.lines().last_items(3).map(line => "{line}") }
+
+// The paragraphs that `hint` prints after all that `play` does.
+fn advice_on(game: Str, options: Str = "") -> List<Text> {
+  (hinted, played) = (printed_by("hint {game} {options}"), printed_by("play {game}"))
+  rest = hinted.strip_prefix("{played}\n") else panic("a hint begins with what play prints")
+  rest.trim_suffix("\n").split_text("\n\n").map(paragraph => "{paragraph}")
+}
+
+test "each run in the transcript prints just that, with or without -o" with scenarios {
   with_tool(() => {
-    expect run_command("grow 7 --size small") == CommandResult { stdout: grown }
-    expect run_command("play 7 --size small") == CommandResult { stdout: grown }
+    (_, some(run)) = each(transcript.split_text("\n# ").list()[1..]).cut_text("\n$ ")
+      else panic("a run's arguments follow its title")
+    (arguments, printed) = run.cut('\n')
+    expect printed_by(arguments) == printed
+    expect printed_by("{arguments} -o board.svg") == printed
+    expect read_file("board.svg") is some(saved) and saved.starts_with("<svg xmlns=")
   })
 }
 
-test "playing the solver's moves tells the same story" with scenarios {
+test "play with no moves shows what grow does" with scenarios {
   with_tool(() => {
-    expect run_command("solve 7 -s small") == CommandResult { stdout: solved }
-    expect run_command("play 7 -s small b-c c-a a-c c-b") == CommandResult { stdout: solved }
+    expect printed_by("play 7 --size small") == printed_by("grow 7 --size small")
+  })
+}
+
+test "playing the solver's moves tells the same story, and leaves it nothing to add"
+    with scenarios {
+  with_tool(() => {
+    expect printed_by("{each("play", "solve")} 7 -s small b-c c-a a-c c-b")
+      == printed_by("solve 7 -s small")
   })
 }
 
 test "an untended mound gets nowhere" with scenarios {
   with_tool(() => {
-    expect ending("play 7 wait wait --trace D1") == [
+    expect ending(printed_by("--size small play 7 wait wait --trace D1")) == [
       "It's dawn, and the mound isn't won yet.",
       "D1 took 4 steps to end up back where it began.",
       "Moves: wait wait",
     ]
-    expect ending("play 7 wait")[0] == "It's dusk, and the mound isn't won yet."
+    expect ending(printed_by("play 7 -s small wait"))[0]
+      == "It's dusk, and the mound isn't won yet."
   })
 }
 
 test "the solver carries on from the player's moves" with scenarios {
   with_tool(() => {
-    expect ending("solve 7 wait wait wait") == [
+    expect ending(printed_by("solve 7 -s small wait wait wait")) == [
       "The queen breathes easy after 4 days, 2 over par.",
       "D1 took 12 steps to end up 2 from its start.",
       "Moves: wait wait wait wait b-c c-a a-c c-b",
     ]
-    expect run_command("solve 7 -s small b-c c-a a-c c-b") == CommandResult { stdout: solved }
   })
 }
 
@@ -82,7 +98,7 @@ test "--trace chooses the bead that the words and the saved picture follow" with
   with_tool(() => {
     (name, detour) =
       each(("D1", "D1 hasn't stirred."), ("D2", "D2 took 6 steps to end up back where it began."))
-    expect run_command("play 1 wait wait --trace {name} -o board.svg").stdout.lines().has(detour)
+    expect printed_by("play 1 wait wait --trace {name} -o board.svg").lines().has(detour)
     picture = (read_file("board.svg") else "").replace("&#39;", "'")
     expect picture.contains(">{name}'s detour<") and picture.contains(">{detour}<")
   })
@@ -96,7 +112,7 @@ test "by default, the words and the picture follow a bead that moved, if any did
       ("5 wait", "F1", "F1 hasn't stirred."),
       ("6 wait --trace F1", "F1", "F1 hasn't stirred."),
     )
-    expect run_command("play {arguments} -o board.svg").stdout.lines().has(detour)
+    expect printed_by("play {arguments} -o board.svg").lines().has(detour)
     picture = (read_file("board.svg") else "").replace("&#39;", "'")
     expect picture.contains(">{name}'s detour<") and picture.contains(">{detour}<")
   })
@@ -113,10 +129,11 @@ test "-o replaces the file that it names" with scenarios {
 
 test "play makes every move, even after a win, and judges only where they end" with scenarios {
   with_tool(() => {
-    won = "play 7 b-c c-a a-c c-b"
-    expect ending("{won} wait")[0] == "It's dusk, and the mound isn't won yet."
-    expect ending("{won} wait wait")[0] == "The queen breathes easy after 3 days, 1 over par."
-    expect ending("{won} wait b-c")[0] == "It's dawn, and the mound isn't won yet."
+    won = "play 7 -s small b-c c-a a-c c-b"
+    expect ending(printed_by("{won} wait"))[0] == "It's dusk, and the mound isn't won yet."
+    expect ending(printed_by("{won} wait wait"))[0]
+      == "The queen breathes easy after 3 days, 1 over par."
+    expect ending(printed_by("{won} wait b-c"))[0] == "It's dawn, and the mound isn't won yet."
   })
 }
 
@@ -136,21 +153,6 @@ test "a bad command line exits with 2" with scenarios {
   })
 }
 
-test "--out saves a picture, and prints the same as ever" with scenarios {
-  with_tool(() => {
-    expect run_command("solve 7 -s small -o board.svg") == CommandResult { stdout: solved }
-    expect (read_file("board.svg") else "").starts_with("<svg xmlns=")
-  })
-}
-
-test "games whose storyboards are long or crowded print what they always have" with scenarios {
-  with_tool(() => {
-    (arguments, printed) = each(transcript.split_text("$ ").list()[1..]).cut('\n')
-    expect run_command("{arguments} -o board.svg") == CommandResult { stdout: printed else "" }
-    expect read_file("board.svg") is not none
-  })
-}
-
 test "a picture that can't be saved exits with 3, and a refused move saves none" with scenarios {
   with_tool(() => {
     outcome = run_command("grow 7 -s small -o missing/board.svg")
@@ -158,15 +160,6 @@ test "a picture that can't be saved exits with 3, and a refused move saves none"
     expect run_command("play 7 -s small a-b -o board.svg").exit_code == 1
     expect read_file("board.svg") is none
   })
-}
-
-// The paragraphs that `hint` prints after all that `play` does.
-fn advice_on(game: Str, options: Str = "") -> List<Text> {
-  outcome = run_command("hint {game} {options}")
-  expect outcome.exit_code == 0 and outcome.stderr == ""
-  rest = outcome.stdout.strip_prefix("{run_command("play {game}").stdout}\n")
-    else panic("a hint begins with what play prints")
-  rest.trim_suffix("\n").split_text("\n\n").map(paragraph => "{paragraph}")
 }
 
 test "a hint says where the player stands, and which moves cost days" with scenarios {
@@ -324,257 +317,6 @@ test "--level is 1 by default, goes up to 3, and is only for hint" with scenario
       )
     )
     expect outcome.exit_code == 2 and outcome.stdout == "" and outcome.stderr.contains("level")
-  })
-}
-
-// All that a run prints, without the last newline.
-fn printed_by(arguments: Str) -> Text {
-  outcome = run_command(arguments)
-  expect outcome.exit_code == 0 and outcome.stderr == ""
-  outcome.stdout.strip_suffix("\n") else panic("the last line is ended")
-}
-
-test "play goes by the breath, and a breath of 1 is 1 pocket" with scenarios {
-  with_tool(() => {
-    expect printed_by("play 7 --size small wait --breath 1") == """
-      Mound 7, small. Par is 4 days.
-      The air moves 1 pocket clockwise by day, and as far back by night.
-      Have the queen's beads fresh and the garden's damp at a dawn.
-
-      Day 1     the termites rest
-
-                 o-------F1
-                /       / .
-               /       a  [b]
-              /       /     .
-             o       o      \{o}
-            /       /       .
-           c       /       .
-          /       /       .
-         o       o       o
-          \\       \\     .
-           \\       \\   .
-            \\       \\ .
-             D1-----(o)
-
-      F fresh   D damp   o stale   (queen)   \{garden}
-      a vent   [a] plug   -- open loop   .. still air
-
-      It's dusk, and the mound isn't won yet.
-      F1 took 1 step to end up 1 from its start.
-      Moves: wait
-      """
-  })
-}
-
-test "solve goes by the breath, even if par is then above the size's range" with scenarios {
-  with_tool(() => {
-    expect printed_by("solve 7 --size small --breath 3") == """
-      Mound 7, small. Par is 5 days.
-      The air moves 3 pockets clockwise by day, and as far back by night.
-      Have the queen's beads fresh and the garden's damp at a dawn.
-
-      Day 1     the termites rest
-      Night 1   a plug is lugged from b to c
-      Day 2     a plug is lugged from c to a
-      Night 2   a plug is lugged from a to b
-      Day 3     a plug is lugged from b to a
-      Night 3   a plug is lugged from a to c
-      Day 4     a plug is lugged from c to a
-      Night 4   a plug is lugged from a to c
-      Day 5     a plug is lugged from c to b
-      Night 5   a plug is lugged from b to c
-
-                 o.......o
-                .       / \\
-               .       a   b
-              .       /     \\
-             o       o      \{D1}
-            .       /       /
-          [c]      /       /
-          .       /       /
-         o       o       o
-          .       \\     /
-           .       \\   /
-            .       \\ /
-             o......(F1)
-
-      F fresh   D damp   o stale   (queen)   \{garden}
-      a vent   [a] plug   -- open loop   .. still air
-
-      The queen breathes easy after 5 days, at par.
-      F1 took 24 steps to end up 4 from its start.
-      Moves: wait b-c c-a a-b b-a a-c c-a a-c c-b b-c
-      """
-  })
-}
-
-test "at another breath, par may be a single day" with scenarios {
-  with_tool(() => {
-    expect printed_by("solve 6 --size small --breath 3") == """
-      Mound 6, small. Par is 1 day.
-      The air moves 3 pockets clockwise by day, and as far back by night.
-      Have the queen's beads fresh and the garden's damp at a dawn.
-
-      Day 1     a plug is lugged from c to b
-      Night 1   a plug is lugged from b to c
-
-                 o-------o
-                /         \\
-               /           \\
-              /             \\
-             o      \{D1}-----o
-            /       /       .
-           /       a       .
-          /       /       .
-         o       o       o
-          \\       \\     .
-           b       \\  [c]
-            \\       \\ .
-            (F1)-----o
-
-      F fresh   D damp   o stale   (queen)   \{garden}
-      a vent   [a] plug   -- open loop   .. still air
-
-      The queen breathes easy after 1 day, at par.
-      F1 took 3 steps to end up 3 from its start.
-      Moves: c-b b-c
-      """
-  })
-}
-
-test "a medium mound is solved at another breath" with scenarios {
-  with_tool(() => {
-    expect printed_by("solve 1 --breath 3") == """
-      Mound 1, medium. Par is 4 days.
-      The air moves 3 pockets clockwise by day, and as far back by night.
-      Have the queen's beads fresh and the garden's damp at a dawn.
-
-      Day 1     the termites rest
-      Night 1   a plug is lugged from b to e
-      Day 2     a plug is lugged from d to b
-      Night 2   a plug is lugged from e to c
-      Day 3     a plug is lugged from b to e
-      Night 3   a plug is lugged from c to b
-      Day 4     a plug is lugged from b to c
-      Night 4   a plug is lugged from c to a
-
-             o..[a]..o
-            .       / \\
-           .       /   \\
-          .       /     \\
-        \{D2}-b---o       o
-          \\               \\
-           \\               c
-            \\               \\
-            \{D1}             o
-              \\             / .
-               d           /  [e]
-                \\         /     .
-                 o       o       o
-                  \\       \\     .
-                   \\       f   .
-                    \\       \\ .
-                    (F1)----(F2)
-
-      F fresh   D damp   o stale   (queen)   \{garden}
-      a vent   [a] plug   -- open loop   .. still air
-
-      The queen breathes easy after 4 days, at par.
-      F1 took 18 steps to end up 4 from its start.
-      Moves: wait b-e d-b e-c b-e c-b b-c c-a
-      """
-  })
-}
-
-test "grow shows the same large mound at another breath, with that breath's par" with scenarios {
-  with_tool(() => {
-    expect printed_by("grow 1 --size large --breath 3") == """
-      Mound 1, large. Par is 2 days.
-      The air moves 3 pockets clockwise by day, and as far back by night.
-      Have the queen's beads fresh and the garden's damp at a dawn.
-
-                 F1------F2
-                /         \\
-               /           \\
-              /             \\
-             o               o
-            . \\               \\
-           .   a               b
-          .     \\               \\
-         o       o---d---o      \{o}
-          .     .         \\       \\
-           c  [e]          \\       \\
-            . .             \\       \\
-             o       o       o      \{o}
-            .       . .       \\     /
-          [f]      g   .       \\   /
-          .       .     .       \\ /
-         o.......o       o       o
-          .               .     .
-           .               .   h
-            .               . .
-             o..[i].(D1)....(D2)
-
-      F fresh   D damp   o stale   (queen)   \{garden}
-      a vent   [a] plug   -- open loop   .. still air
-      """
-  })
-}
-
-test "a hint goes by the breath" with scenarios {
-  with_tool(() => {
-    expect printed_by("hint 308 a-c c-b f-c --breath 1 --level 3") == """
-      Mound 308, medium. Par is 4 days.
-      The air moves 1 pocket clockwise by day, and as far back by night.
-      Have the queen's beads fresh and the garden's damp at a dawn.
-
-      Day 1     a plug is lugged from a to c
-      Night 1   a plug is lugged from c to b
-      Day 2     a plug is lugged from f to c
-
-                     o-------F2
-                    . \\       \\
-                   .   \\       \\
-                  .     \\       \\
-                 o       F1     \{o}
-                .       /       /
-               .       a       /
-              .       /       /
-             o       o      \{o}
-            .       / .       \\
-          [b]      /  [c]      d
-          .       /     .       \\
-         o---e---o       o       o
-          \\               .     /
-           \\               .   /
-            \\               . /
-             D1--f--(o)-----(D2)
-
-      F fresh   D damp   o stale   (queen)   \{garden}
-      a vent   [a] plug   -- open loop   .. still air
-
-      It's dusk, and the mound isn't won yet.
-      F1 took 3 steps to end up 1 from its start.
-      Moves: a-c c-b f-c
-
-      The best win left is 2 over par, in 9 more turns.
-      Night 1: c-b cost 1 day.
-      Day 2: f-c cost 1 day.
-
-      You can play:
-      wait  best     stirs F1, F2, D1, D2
-      b-a   best     stirs F2, D1, D2
-      b-d   +1 day   stirs F1
-      b-e   best     stirs F2, D1, D2
-      b-f   +1 day   stirs F1
-      c-a   +1 day   stirs D1, D2
-      c-d   best     stirs D1, D2
-      c-e   +1 day   stirs F1, F2, D2
-      c-f   +1 day   stirs F1, F2, D2
-
-      Let the termites rest.
-      """
   })
 }
 
