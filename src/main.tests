@@ -22,6 +22,8 @@ fn advice_on(game: Str, options: Str = "") -> List<Text> {
   rest.trim_suffix("\n").split_text("\n\n").map(paragraph => "{paragraph}")
 }
 
+// Whole outputs
+
 test "each run in the transcript prints just that, with or without -o" with scenarios {
   with_tool(() => {
     (_, some(run)) = each(transcript.split_text("\n# ").list()[1..]).cut_text("\n$ ")
@@ -33,17 +35,11 @@ test "each run in the transcript prints just that, with or without -o" with scen
   })
 }
 
+// Playing and solving
+
 test "play with no moves shows what grow does" with scenarios {
   with_tool(() => {
     expect printed_by("play 7 --size small") == printed_by("grow 7 --size small")
-  })
-}
-
-test "playing the solver's moves tells the same story, and leaves it nothing to add"
-    with scenarios {
-  with_tool(() => {
-    expect printed_by("{each("play", "solve")} 7 -s small b-c c-a a-c c-b")
-      == printed_by("solve 7 -s small")
   })
 }
 
@@ -59,6 +55,24 @@ test "an untended mound gets nowhere" with scenarios {
   })
 }
 
+test "play makes every move, even after a win, and judges only where they end" with scenarios {
+  with_tool(() => {
+    won = "play 7 -s small b-c c-a a-c c-b"
+    expect ending(printed_by("{won} wait"))[0] == "It's dusk, and the mound isn't won yet."
+    expect ending(printed_by("{won} wait wait"))[0]
+      == "The queen breathes easy after 3 days, 1 over par."
+    expect ending(printed_by("{won} wait b-c"))[0] == "It's dawn, and the mound isn't won yet."
+  })
+}
+
+test "playing the solver's moves tells the same story, and leaves it nothing to add"
+    with scenarios {
+  with_tool(() => {
+    expect printed_by("{each("play", "solve")} 7 -s small b-c c-a a-c c-b")
+      == printed_by("solve 7 -s small")
+  })
+}
+
 test "the solver carries on from the player's moves" with scenarios {
   with_tool(() => {
     expect ending(printed_by("solve 7 -s small wait wait wait")) == [
@@ -69,30 +83,18 @@ test "the solver carries on from the player's moves" with scenarios {
   })
 }
 
-test "a refused move exits with 1, and says which it was" with scenarios {
+test "the mound's own breath changes nothing that's printed or saved" with scenarios {
   with_tool(() => {
-    expect run_command("play 7 -s small wait a-b") == CommandResult {
-      exit_code: 1,
-      stderr: "mound: move 2, a-b, is refused: there's no plug in the first vent\n",
-    }
-
-    expect run_command("solve 7 -s small b-z") == CommandResult {
-      exit_code: 1,
-      stderr: "mound: move 1, b-z, is refused: this mound has no such vent\n",
-    }
+    (mound, own) = each(("7 -s small", 2), ("39 -s small", 3), ("1", 3))
+    command =
+      each("grow {mound}", "play {mound} wait", "solve {mound} wait", "hint {mound} wait --level 3")
+    expect printed_by("{command} --breath {own} -o with.svg")
+      == printed_by("{command} -o without.svg")
+    expect read_file("with.svg") is some(saved) and saved == read_file("without.svg")
   })
 }
 
-test "a move that would wall off a part of the mound, or fill a full vent, says so" with scenarios {
-  with_tool(() => {
-    (move, reason) = each(
-      ("b-c", "it would wall off a part of the mound"),
-      ("b-d", "there's already a plug in the second vent"),
-    )
-    expect run_command("play 1 {move}")
-      == CommandResult { exit_code: 1, stderr: "mound: move 1, {move}, is refused: {reason}\n" }
-  })
-}
+// The traced bead
 
 test "--trace chooses the bead that the words and the saved picture follow" with scenarios {
   with_tool(() => {
@@ -118,49 +120,7 @@ test "by default, the words and the picture follow a bead that moved, if any did
   })
 }
 
-test "-o replaces the file that it names" with scenarios {
-  with_tool(() => {
-    scenarios.write_file("board.svg", "x".repeat(1_000_000))
-    expect run_command("grow 7 -s small -o board.svg").exit_code == 0
-    expect run_command("grow 7 -s small -o fresh.svg").exit_code == 0
-    expect read_file("board.svg") is some(saved) and saved == read_file("fresh.svg")
-  })
-}
-
-test "play makes every move, even after a win, and judges only where they end" with scenarios {
-  with_tool(() => {
-    won = "play 7 -s small b-c c-a a-c c-b"
-    expect ending(printed_by("{won} wait"))[0] == "It's dusk, and the mound isn't won yet."
-    expect ending(printed_by("{won} wait wait"))[0]
-      == "The queen breathes easy after 3 days, 1 over par."
-    expect ending(printed_by("{won} wait b-c"))[0] == "It's dawn, and the mound isn't won yet."
-  })
-}
-
-test "a bad command line exits with 2" with scenarios {
-  with_tool(() => {
-    arguments = each(
-      "",
-      "grow",
-      "grow -1",
-      "grow 18446744073709551616",
-      "grow 1 --size huge",
-      "play 1 bc",
-      "solve 7 -s small --trace F2",
-    )
-    outcome = run_command(arguments)
-    expect outcome.exit_code == 2 and outcome.stdout == ""
-  })
-}
-
-test "a picture that can't be saved exits with 3, and a refused move saves none" with scenarios {
-  with_tool(() => {
-    outcome = run_command("grow 7 -s small -o missing/board.svg")
-    expect outcome.exit_code == 3 and outcome.stderr.contains("wasn't saved")
-    expect run_command("play 7 -s small a-b -o board.svg").exit_code == 1
-    expect read_file("board.svg") is none
-  })
-}
+// Hints
 
 test "a hint says where the player stands, and which moves cost days" with scenarios {
   with_tool(() => {
@@ -183,21 +143,17 @@ test "playing on after a win costs days" with scenarios {
   })
 }
 
-test "hint fails as play does" with scenarios {
-  with_tool(() => {
-    (arguments, exit_code) =
-      each(("1 b-a a-z", 1), ("1 bc", 2), ("1 --trace F3", 2), ("1 -o missing/board.svg", 3))
-    outcome = run_command("hint {arguments} --level {each(1, 3)}")
-    expect outcome == run_command("play {arguments}")
-    expect outcome.exit_code == exit_code and outcome.stdout == ""
-  })
-}
-
 test "a hint lists the moves, and what each stirs" with scenarios {
   with_tool(() => {
     expect advice_on("7 -s small")[1..]
       == ["You can play:\nwait  stirs F1, D1\nb-a   stirs F1, D1\nb-c   stirs D1"]
     expect advice_on("5")[1].lines()[1] == "wait  stirs only stale air"
+  })
+}
+
+test "--level is 1 by default" with scenarios {
+  with_tool(() => {
+    expect printed_by("--level 1 hint 7 -s small") == printed_by("hint 7 -s small")
   })
 }
 
@@ -221,6 +177,23 @@ test "level 2 names the plug to lift" with scenarios {
       c-f   stirs F1, F2, D2
 
       Lift the plug at a.
+      """
+  })
+}
+
+test "level 2 says when to wait" with scenarios {
+  with_tool(() => {
+    advice = advice_on("7 --size small b-c c-a a-c c-b wait", "--level 2")
+    expect advice.join("\n\n") == """
+      The best win left is 1 over par, in 1 more turn.
+      Day 3: wait cost 1 day.
+
+      You can play:
+      wait  stirs F1 (home)
+      b-a   stirs F1 (home), D1
+      b-c   stirs D1
+
+      Let the termites rest.
       """
   })
 }
@@ -286,69 +259,101 @@ test "after a win, even level 3 only says what the moves cost" with scenarios {
   })
 }
 
-test "level 2 says when to wait" with scenarios {
+// Saving
+
+test "-o replaces the file that it names" with scenarios {
   with_tool(() => {
-    advice = advice_on("7 --size small b-c c-a a-c c-b wait", "--level 2")
-    expect advice.join("\n\n") == """
-      The best win left is 1 over par, in 1 more turn.
-      Day 3: wait cost 1 day.
-
-      You can play:
-      wait  stirs F1 (home)
-      b-a   stirs F1 (home), D1
-      b-c   stirs D1
-
-      Let the termites rest.
-      """
+    scenarios.write_file("board.svg", "x".repeat(1_000_000))
+    expect run_command("grow 7 -s small -o board.svg").exit_code == 0
+    expect run_command("grow 7 -s small -o fresh.svg").exit_code == 0
+    expect read_file("board.svg") is some(saved) and saved == read_file("fresh.svg")
   })
 }
 
-test "--level is 1 by default, goes up to 3, and is only for hint" with scenarios {
+test "a picture that can't be saved exits with 3" with scenarios {
   with_tool(() => {
-    expect run_command("--level 1 hint 7 -s small") == run_command("hint 7 -s small")
-    outcome = run_command(
-      each(
-        "hint 1 --level 0",
-        "hint 1 --level 4",
-        "hint 1 --level two",
-        "grow 1 --level 1",
-        "play 1 a-z --level 1",
-        "solve 1 --level 3",
-      )
+    outcome = run_command("grow 7 -s small -o missing/board.svg")
+    expect outcome.exit_code == 3
+      and outcome.stdout == ""
+      and outcome.stderr.contains("wasn't saved")
+  })
+}
+
+// Refusals
+
+// The reason that's given for a run that's refused. It prints nothing else, and saves nothing.
+fn refusal_of(arguments: Str, exit_code: Int) -> Text {
+  outcome = run_command(arguments)
+  expect outcome.exit_code == exit_code and outcome.stdout == ""
+  expect run_command("{arguments} -o board.svg") == outcome and read_file("board.svg") is none
+  outcome.stderr
+}
+
+test "a refused move exits with 1, and says which it was and why" with scenarios {
+  with_tool(() => {
+    (arguments, move, reason) = each(
+      ("play 7 -s small a-b", "1, a-b", "there's no plug in the first vent"),
+      ("play 7 -s small wait a-b", "2, a-b", "there's no plug in the first vent"),
+      ("solve 7 -s small b-z", "1, b-z", "this mound has no such vent"),
+      ("play 1 b-d", "1, b-d", "there's already a plug in the second vent"),
+      ("play 1 b-c", "1, b-c", "it would wall off a part of the mound"),
+      ("play 1 wait b-c", "2, b-c", "it would wall off a part of the mound"),
     )
-    expect outcome.exit_code == 2 and outcome.stdout == "" and outcome.stderr.contains("level")
+    expect refusal_of(arguments, 1) == "mound: move {move}, is refused: {reason}\n"
+  })
+}
+
+test "a bad command line exits with 2, and says what's wrong" with scenarios {
+  with_tool(() => {
+    (arguments, fault) = each(
+      ("", "a command is needed"),
+      ("grow", "SEED"),
+      ("grow -1", "SEED"),
+      ("grow 18446744073709551616", "SEED"),
+      ("grow 1 --size huge", "size"),
+      ("play 1 bc", "isn't a move"),
+      ("solve 7 -s small --trace F2", "F2"),
+    )
+    expect refusal_of(arguments, 2).contains(fault)
+  })
+}
+
+test "--level is 1, 2 or 3, and is only for hint" with scenarios {
+  with_tool(() => {
+    arguments = each(
+      "hint 1 --level 0",
+      "hint 1 --level 4",
+      "hint 1 --level two",
+      "grow 1 --level 1",
+      "play 1 a-z --level 1",
+      "solve 1 --level 3",
+    )
+    expect refusal_of(arguments, 2).contains("level")
   })
 }
 
 test "--breath is 1, 2 or 3" with scenarios {
   with_tool(() => {
-    outcome = run_command(
-      "{each("grow", "play", "solve", "hint")} 1 --breath {each("0", "4", "-1", "1.5", "two")}"
-    )
-    expect outcome.exit_code == 2 and outcome.stdout == "" and outcome.stderr.contains("breath")
+    (command, breath) = (each("grow", "play", "solve", "hint"), each("0", "4", "-1", "1.5", "two"))
+    expect refusal_of("{command} 1 --breath {breath}", 2).contains("breath")
   })
 }
 
-test "the mound's own breath changes nothing that's printed or saved" with scenarios {
-  with_tool(() => {
-    (mound, own) = each(("7 -s small", 2), ("39 -s small", 3), ("1", 3))
-    command =
-      each("grow {mound}", "play {mound} wait", "solve {mound} wait", "hint {mound} wait --level 3")
-    expect printed_by("{command} --breath {own} -o with.svg")
-      == printed_by("{command} -o without.svg")
-    expect read_file("with.svg") is some(saved) and saved == read_file("without.svg")
-  })
-}
-
-test "a breath at which the mound can't be won exits with 2, and saves nothing" with scenarios {
+test "a breath at which the mound can't be won exits with 2" with scenarios {
   with_tool(() => {
     (mound, breath, own) = each(("5 -s small", 3, 2), ("39 -s small", 2, 3), ("13206", 3, 2))
     command = each("grow {mound}", "play {mound} wait", "solve {mound}", "hint {mound} --level 3")
-    expect run_command("{command} --breath {breath} -o board.svg") == CommandResult {
-      exit_code: 2,
-      stderr: "mound: this mound can't be won at a breath of {breath}. Its own breath is {own}\n",
-    }
+    expect refusal_of("{command} --breath {breath}", 2)
+      == "mound: this mound can't be won at a breath of {breath}. Its own breath is {own}\n"
+  })
+}
 
-    expect read_file("board.svg") is none
+test "hint fails as play does" with scenarios {
+  with_tool(() => {
+    (arguments, exit_code) =
+      each(("1 b-a a-z", 1), ("1 bc", 2), ("1 --trace F3", 2), ("1 -o missing/board.svg", 3))
+    outcome = run_command("hint {arguments} --level {each(1, 3)}")
+    expect outcome == run_command("play {arguments}")
+    expect outcome.exit_code == exit_code and outcome.stdout == ""
   })
 }
