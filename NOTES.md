@@ -51,10 +51,7 @@ None.
 - Only fresh and damp beads have names, so only they can be traced. Without `--trace`, it's the one
   that has wasted the most steps. A tie goes to the one that has taken more steps, and then to the
   first of F1, F2, D1, D2. The distance that a detour is compared with ignores the plugs.
-- Except in a win at par, a detour's arrows can lie on each other from the fifth time that a bead
-  takes a step.
 - A move's cost counts from the first dawn, so the first move after a win always costs something.
 - If my moves end in a win, a hint lists no moves and gives no nudge, in words or picture.
 - In a hint's storyboard, the first line of advice takes the place of the verdict as a caption.
 - A storyboard is never enlarged to fill the window, so a panel is at most 560 pixels wide.
-- `-o` replaces the file that it names.

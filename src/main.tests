@@ -2,6 +2,7 @@
 import server/scenarios { CommandResult, read_file, run_command }
 
 const transcript: Str = embed "../test/printed.txt"
+const readme: Str = embed "../README.md"
 
 fn with_tool(scene: fn()) { scenarios.run(main, autostart: false, scene) }
 
@@ -32,6 +33,15 @@ test "each run in the transcript prints just that, with or without -o" with scen
     expect printed_by(arguments) == printed
     expect printed_by("{arguments} -o board.svg") == printed
     expect read_file("board.svg") is some(saved) and saved.starts_with("<svg xmlns=")
+  })
+}
+
+test "README.md's first game runs as it's shown" with scenarios {
+  with_tool(() => {
+    blocks = readme.split_text("```console\n$ tmp/main ").list()[1..]
+    expect blocks.size == 4
+    (arguments, printed) = each(blocks).cut_text("```").0.cut('\n')
+    expect printed_by(arguments) == printed
   })
 }
 

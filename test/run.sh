@@ -28,3 +28,13 @@ test "$(grep -c 'class="panel"' long.svg)" = 2010
 "$PROGRAM" hint 1 $(yes wait | head -n 2000) --level 3 -o long.svg > long.txt
 grep -qx 'The best win left is 1,000 over par, in 8 more turns.' long.txt
 test "$(grep -c ': wait cost 1 day' long.txt)" = 1000
+
+# Output that's lost isn't a success.
+code=0
+"$PROGRAM" grow 1 > /dev/full 2> reason.txt || code=$?
+test $code = 101
+
+# A picture that's sent to standard output comes before the report.
+"$PROGRAM" grow 1 -o grown.svg > grown.txt
+"$PROGRAM" grow 1 -o /dev/stdout | cat > both.txt
+cat grown.svg grown.txt | cmp - both.txt
