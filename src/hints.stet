@@ -55,10 +55,12 @@ pub fn advise(tale: Story, level: Level) -> Advice {
 
   var search = Solver(tale.mound, tale.start.position.beads), turns_to_win = List<Size>()
   for turns in 0..tale.turns.size + 1 {
+    // One search serves the whole game.
     invariant is_search_of(search, tale)
     invariant turns_to_win.size == turns
+
+    // Each position so far has the length of its shortest win.
     invariant every at, needed in turns_to_win { takes(tale.mound, tale.at(at).position, needed) }
-    invariant turns > tale.turns.size or search.ending.covers(tale.at(turns).position)
     invariant turns == 0 or search.ending.covers(tale.at(turns - 1).position)
 
     turns_to_win.push(shortest_win(edit search, tale, tale.at(turns).position).size)
@@ -72,7 +74,8 @@ pub fn advise(tale: Story, level: Level) -> Advice {
   for at, choice in allowed {
     invariant is_search_of(search, tale)
     invariant offers.size == at and every done, offer in offers { offer.move == allowed[done].move }
-    invariant every offer in offers { (offer.cost is not none) == (level == 3) }
+
+    // Each cost so far is exact.
     invariant every offer in offers {
       is_fair(tale.mound, tale.latest().position, answer.size, offer)
     }

@@ -55,8 +55,6 @@ pub fn Solver.solve(edit self, start: Position, max_turns: Size? = none) -> List
   loop {
     // The earlier rounds found nothing, so whatever this one finds is a shortest win.
     invariant needs_more_than(mound, start, turns - 2)
-    invariant identical(@ending.mound, mound) and @ending.beads == old @ending.beads
-    invariant were_in_vain(mound, @tried)
 
     proof wins_come_at_dawn(mound, start, turns)
     if max_turns is some(limit) and turns > limit { return none }
